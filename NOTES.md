@@ -1,0 +1,16 @@
+# Notes
+
+## Open questions about the spec
+- It gives no units. The thread is taken in centimeters, as it's cut, and the jump in squares of the
+  chart, as it's counted. The cloth's count joins the two.
+- It doesn't say which way the top diagonal slants. It's `\` unless the stitcher asks for `/`.
+- "A thread count" is taken to mean how many lengths to cut, and not the cloth's threads to the inch.
+- It doesn't ask for the fewest threads, so the route aims to be neat and thrifty, and not optimal.
+
+## Rules that must always hold
+1. Every cross on my chart gets exactly two diagonals, in its own color, and blank squares get none.
+2. The diagonal on top always slants the same way.
+3. The needle never comes up through the hole that it just went down.
+4. No thread runs out: there's always enough left to fasten it off.
+5. No jump behind the cloth is longer than I allowed.
+6. The picture and the thread count both show the route that was planned, on the front and the back.
