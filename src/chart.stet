@@ -1,0 +1,91 @@
+// Reads a chart: an optional title, a key with a line for each color, and a grid of symbols.
+import colors { Color }
+import unicode
+import ./grid { Square, SquareIndex, max_side }
+
+const blank = '.'
+
+// One color of the key, with the squares that get a cross of it.
+pub data Floss { symbol: Char, name: Text, color: Color, crosses: Set<Square> = Set() }
+
+// The flosses are in the key's order, which is the order that they're stitched in.
+pub data Chart { title: Text = "", width: Int = 0, height: Int = 0, flosses: List<Floss> = [] }
+
+pub type Mistake =
+  | bad_symbol
+  | repeated_symbol(Char)
+  | bad_color(Text)
+  | unknown_symbol(Char)
+  | uneven_row(width: Int, expected: Int)
+  | too_large
+
+pub type ChartError = on_line(Int, Mistake) | no_crosses
+
+fn Mistake.message(self) -> Text {
+  match self {
+    :bad_symbol => "a color's symbol has to be one character, other than '{blank}'"
+    :repeated_symbol(symbol) => "'{symbol}' is already in the key"
+    :bad_color(word) => "expected a solid color such as #e8762c or tomato, but found '{word}'"
+    :unknown_symbol(symbol) => "'{symbol}' isn't in the key above this row"
+    :uneven_row(width, expected) => "this row is {width} wide, but the first is {expected}"
+    :too_large => "a chart can't be more than {max_side.with_commas()} squares on a side"
+  }
+}
+
+pub fn ChartError.message(self) -> Text {
+  match self {
+    :on_line(number, mistake) => "line {number}: {mistake.message()}"
+    :no_crosses => "the chart has no crosses"
+  }
+}
+
+// Adds a line of the key, whose description is a color and then an optional name.
+fn Chart.add_floss(edit self, symbol_text: Str, description: Str) {
+  [symbol] = symbol_text.char_list() else fail Mistake.bad_symbol
+  if symbol == blank { fail Mistake.bad_symbol }
+  if @flosses.any(floss => floss.symbol == symbol) { fail Mistake.repeated_symbol(symbol) }
+
+  word = description.words().first() else ""
+  color = colors.parse(word) else fail Mistake.bad_color(word)
+  if color.alpha() != 255 { fail Mistake.bad_color(word) }
+
+  name = description.trim_prefix(word).trim()
+  @flosses.push(Floss { symbol, name: if name.is_empty() { word } else { name }, color })
+}
+
+fn Chart.add_row(edit self, row: Str) {
+  symbols = row.char_list()
+  y = SquareIndex.of(@height) else fail Mistake.too_large
+  for column, symbol in symbols {
+    x = SquareIndex.of(column) else fail Mistake.too_large
+    if symbol == blank { continue }
+    edit floss =
+      @flosses.first_where(floss => floss.symbol == symbol) else fail Mistake.unknown_symbol(symbol)
+    floss.crosses.add(Square { x, y })
+  }
+
+  if y > 0 and symbols.size != @width { fail Mistake.uneven_row(symbols.size, @width) }
+  @width = symbols.size
+  @height += 1
+}
+
+// A row has no spaces, so a row of any symbols can't be taken for the title or a line of the key.
+fn Chart.add_line(edit self, line: Str) {
+  if line.strip_prefix("title: ") is some(title) {
+    @title = title.trim()
+  } else if line.cut_text(" = ") is (symbol, some(description)) {
+    @add_floss(symbol.trim(), description.trim())
+  } else if not line.is_empty() {
+    @add_row(line)
+  }
+}
+
+pub fn parse(text: Str) -> Chart {
+  var chart = Chart {}
+  for index, line in text.trim_prefix("\u{feff}").lines() {
+    chart.add_line(unicode.trim(line)) catch mistake { fail ChartError.on_line(index + 1, mistake) }
+  }
+
+  if chart.flosses.all(floss => floss.crosses.is_empty()) { fail ChartError.no_crosses }
+  chart
+}

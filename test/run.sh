@@ -1,0 +1,7 @@
+#!/bin/sh
+# Runs the built program, $PROGRAM, in an empty folder.
+set -eu
+
+printf 'r = red Berry\nrrr\n' > berry.txt
+"$PROGRAM" berry.txt > counts
+grep -q 'Berry: 3' counts
