@@ -1,0 +1,135 @@
+// Chooses the order of one color's stitches. Each thread starts at the first unstitched cross in
+// reading order, and makes trips from row to row until it's used up or nothing is within a jump.
+import ./grid { Hole, Slant, Square, SquareIndex, Stitch, max_side, square_side }
+import ./thread { Limits, Thread }
+import ./trip { Trip }
+
+// Trips are compared by the thread that it takes to join them, plus these.
+const sideways_penalty = 500  // For each column that a jump crosses, since a neat back is upright.
+const split_penalty = 1500    // Starting inside a row leaves the rest of it for another trip.
+
+// The first search for the next trip looks this many squares away, and each later one twice as far.
+const first_reach = 3
+
+// Returns the unstitched squares that have a corner within `reach` columns and rows of the hole.
+fn squares_near(unstitched: Set<Square>, hole: Hole, reach: Int) -> List<Square> {
+  left = max(hole.x - reach - 1, 0)
+  right = min(hole.x + reach, max_side - 1)
+  top = max(hole.y - reach - 1, 0)
+  bottom = min(hole.y + reach, max_side - 1)
+
+  // A long jump over a sparse color would otherwise look at a great many blank squares.
+  if unstitched.size < (right - left + 1) * (bottom - top + 1) {
+    return unstitched.filter_map(square => {
+      if left <= square.x <= right and top <= square.y <= bottom { square } else { none }
+    })
+  }
+
+  var found = List<Square>()
+  for y in top..=bottom {
+    for x in left..=right {
+      if unstitched.has(Square { x, y }) { found.push(Square { x, y }) }
+    }
+  }
+
+  found
+}
+
+fn is_unstitched(unstitched: Set<Square>, square: Square?) -> Bool {
+  square is some(found) and unstitched.has(found)
+}
+
+fn columns_crossed(from: Stitch, to: Stitch) -> Int { (from.down().x - to.up().x).abs() }
+
+// What it would cost to sew the trip before stitch `at`, in thread and in neatness.
+fn cost(thread: Thread, at: Size, trip: Trip, unstitched: Set<Square>) -> Int {
+  joining = thread.joining_length(at, trip) else panic("a trip with room can be joined")
+
+  var columns = Int(trip.flips_first) + Int(trip.flips_last)
+  if thread.stitches.get(at - 1) is some(before) {
+    columns += columns_crossed(before, trip.first())
+  }
+
+  if thread.stitches.get(at) is some(after) { columns += columns_crossed(trip.last(), after) }
+
+  // It's worse still to head away from the rest of the row, and stitch only one cross.
+  splits_row = is_unstitched(unstitched, trip.square_at(-1))
+  heads_away = splits_row and not is_unstitched(unstitched, trip.square_at(1))
+  joining + sideways_penalty * columns + split_penalty * (Int(splits_row) + Int(heads_away))
+}
+
+// Returns the neatest trip from one of the squares that the thread could sew before stitch `at`.
+fn best_trip(
+  thread: Thread,
+  at: Size,
+  starts: [Square],
+  unstitched: Set<Square>,
+  top: Slant,
+) -> Trip? {
+  var trips = List<Trip>()
+  for start in starts {
+    for is_rightward in [true, false] {
+      for (flips_first, flips_last) in [
+        (false, false),
+        (true, false),
+        (false, true),
+        (true, true),
+      ] {
+        trip = Trip { start, top, is_rightward, flips_first, flips_last }
+        if thread.room_for(at, trip) > 0 { trips.push(trip) }
+      }
+    }
+  }
+
+  trips.min_by(trip => (cost(thread, at, trip, unstitched), trip.start.y, trip.start.x))
+}
+
+// Sews the trip as far as the row's unstitched crosses and the thread both last.
+fn sew_trip(edit thread: Thread, at: Size, trip: Trip, edit unstitched: Set<Square>) {
+  room = thread.room_for(at, trip)
+  var crosses = 0
+  while crosses < room and trip.square_at(crosses) is some(square) and unstitched.has(square) {
+    unstitched.swap_remove(square)
+    crosses += 1
+  }
+
+  thread.sew(at, trip, crosses)
+}
+
+// Returns the trip to make after the thread's last stitch, or none if the thread has to end.
+fn next_trip(thread: Thread, unstitched: Set<Square>, top: Slant) -> Trip? {
+  needle = (try thread.stitches.last()).down()
+  farthest = min(thread.limits.jump, thread.left() / square_side)
+  var reach = min(first_reach, farthest)
+  loop {
+    starts = squares_near(unstitched, needle, reach)
+    if best_trip(thread, thread.stitches.size, starts, unstitched, top) is some(trip) {
+      return trip
+    }
+
+    if reach >= farthest { return none }
+    reach = min(2 * reach, farthest)
+  }
+}
+
+fn plan_thread(start: Square, edit unstitched: Set<Square>, limits: Limits, top: Slant) -> Thread {
+  var thread = Thread.new(limits)
+  sew_trip(edit thread, 0, Trip { start, top, is_rightward: true }, edit unstitched)
+  while next_trip(thread, unstitched, top) is some(trip) {
+    sew_trip(edit thread, thread.stitches.size, trip, edit unstitched)
+  }
+
+  thread
+}
+
+// Returns the threads that stitch these crosses, in the order that they're used.
+pub fn plan(crosses: Set<Square>, limits: Limits, top: Slant) -> List<Thread> {
+  var unstitched = copy crosses, threads = List<Thread>()
+  for start in crosses.keys().sorted_by(square => (square.y, square.x)) {
+    if unstitched.has(start) {
+      threads.push(plan_thread(start, edit unstitched, limits, top))
+    }
+  }
+
+  threads
+}

@@ -1,0 +1,98 @@
+import ./chart
+
+const fox: Str = embed "../charts/fox.txt"
+
+fn crosses_of(rows: Str) -> Set<Square> { chart.parse("x = red\n{rows}").flosses[0].crosses }
+
+// Shows each thread as the squares that its stitches are on, such as "00 10 10 00".
+fn visits(threads: [Thread]) -> List<Text> {
+  threads.map(
+    thread => thread.stitches.map(stitch => "{stitch.square.x}{stitch.square.y}").join(" ")
+  )
+}
+
+fn squares_between(from: Hole, to: Hole) -> F64 {
+  (F64(to.x - from.x).powi(2) + F64(to.y - from.y).powi(2)).sqrt()
+}
+
+// Follows the needle from hole to hole, and checks the spec's rules by what lands on the cloth.
+fn expect_good_route(crosses: Set<Square>, limits: Limits, top: Slant) {
+  var cloth = Map<Square, Text>()
+  for thread in plan(crosses, limits, top) {
+    var needle: Hole? = none, length = 0.0
+    for stitch in thread.stitches {
+      (up, down) = (stitch.up(), stitch.down())
+      if needle is some(hole) {
+        expect 0.0 < squares_between(hole, up) <= F64(limits.jump)
+        length += squares_between(hole, up)
+      }
+
+      expect (up.x - down.x).abs() == 1 and (up.y - down.y).abs() == 1
+      mark = if up.x - down.x == up.y - down.y { "\\" } else { "/" }
+      cloth.get_or_insert(Square { x: min(up.x, down.x), y: min(up.y, down.y) }, "").add(mark)
+      length += squares_between(up, down) + 0.4
+      needle = down
+    }
+
+    expect 0.0 < length * 1000.0 <= F64(thread.used) <= F64(limits.length)
+    expect F64(thread.used) <= length * 1000.0 + 2.0 * F64(thread.stitches.size)
+  }
+
+  expect Set.of(cloth.keys()) == crosses
+  for _, marks in cloth {
+    expect marks == if top == :backslash { "/\\" } else { "\\/" }
+  }
+}
+
+type Row = u8
+type ShortLength = Int where 4630 <= it <= 200_000
+type ShortJump = Int where 1 <= it <= 9
+
+test "any chart is stitched by the rules" (
+  rows: [Row; 8],
+  length: ShortLength,
+  jump: ShortJump,
+  top: Slant,
+) {
+  var crosses = Set<Square>()
+  for y, row in rows {
+    for x in 0..8 {
+      if (row >> x) & 1 == 1 { crosses.add(Square { x, y }) }
+    }
+  }
+
+  expect_good_route(crosses, Limits { length, jump }, top)
+}
+
+test "crosses anywhere, with any limits, are stitched by the rules" (
+  squares: List<Square>,
+  limits: Limits,
+  top: Slant,
+) {
+  expect_good_route(Set.of(squares), limits, top)
+}
+
+test "the fox is stitched by the rules" {
+  limits = Limits { length: each(4630, 200_000), jump: each(1, 3, 40) }
+  for floss in chart.parse(fox).flosses { expect_good_route(floss.crosses, limits, :backslash) }
+}
+
+test "a block is stitched row by row, with only upright jumps behind it" {
+  [thread] = plan(crosses_of("xxx\nxxx"), Limits { length: 99_000, jump: 2 }, :backslash)
+    else panic("one thread is enough")
+  expect visits([thread]) == ["00 10 20 20 10 00 01 11 21 21 11 01"]
+  for i in 1..12 {
+    expect thread.stitches[i].up().x == thread.stitches[i - 1].down().x
+  }
+}
+
+test "a short thread turns back in time to finish its crosses" {
+  threads = plan(crosses_of("xxx"), Limits { length: 11_000, jump: 3 }, :backslash)
+  expect visits(threads) == ["00 10 10 00", "20 20"]
+}
+
+test "a thread ends where the next cross is too far to jump to" {
+  crosses = crosses_of("x\n.\n.\n.\nx")
+  expect plan(crosses, Limits { length: 99_000, jump: 5 }, :backslash).size == 1
+  expect plan(crosses, Limits { length: 99_000, jump: 2 }, :backslash).size == 2
+}
