@@ -1,15 +1,30 @@
-// The command: reads a chart, and prints how many crosses each color has.
+// The command: reads a chart, and prints how many threads each color takes.
 import cli
 import io
 import system
 import ./chart
+import ./grid { Slant }
+import ./plan
+import ./supplies { Centimeters, ClothCount, Supplies }
+import ./thread { Jump }
 
 // Plans the needle's route through a cross-stitch chart.
 data Options {
-  chart: cli.File,  // the chart to stitch
+  chart: cli.File,           // the chart to stitch
+  thread: Centimeters = 45,  // the length that each thread is cut to
+  jump: Jump = 3,            // the longest jump allowed behind the cloth
+  tail: Centimeters = 4,     // the length to keep at each end of a thread, for fastening
+  count: ClothCount = 14,    // the cloth's squares to the inch
+  top: Slant = :backslash,   // how the top diagonal slants
 }
 
-Options is cli.Cli { chart as "CHART" }
+Options is cli.Cli {
+  chart as "CHART",
+  thread as "--thread CM",
+  jump as "--jump SQUARES",
+  tail as "--tail CM",
+  top as "--top"
+}
 
 // Prints the message on standard error, with any control characters escaped, and returns the code.
 fn report_error(exit_code: u8, message: Str) -> u8 {
@@ -23,6 +38,11 @@ fn main() -> u8 {
     return report_error(1, "{options.chart.text()}: {e.message()}")
   }
 
-  for floss in pattern.flosses { Console.print("{floss.name}: {floss.crosses.size}") }
+  supplies = Supplies { thread: options.thread, tail: options.tail, count: options.count }
+  planned = plan.make(pattern, supplies, options.jump, options.top) else return cli.report(
+    cli.invalid("needle", "--thread is too short for one cross and two tails")
+  )
+
+  io.write_stdout(planned.thread_count()) catch e { return report_error(3, "{e}") }
   0
 }

@@ -123,7 +123,7 @@ fn plan_thread(start: Square, edit unstitched: Set<Square>, limits: Limits, top:
 }
 
 // Returns the threads that stitch these crosses, in the order that they're used.
-pub fn plan(crosses: Set<Square>, limits: Limits, top: Slant) -> List<Thread> {
+pub fn threads_for(crosses: Set<Square>, limits: Limits, top: Slant) -> List<Thread> {
   var unstitched = copy crosses, threads = List<Thread>()
   for start in crosses.keys().sorted_by(square => (square.y, square.x)) {
     if unstitched.has(start) {

@@ -18,7 +18,7 @@ fn squares_between(from: Hole, to: Hole) -> F64 {
 // Follows the needle from hole to hole, and checks the spec's rules by what lands on the cloth.
 fn expect_good_route(crosses: Set<Square>, limits: Limits, top: Slant) {
   var cloth = Map<Square, Text>()
-  for thread in plan(crosses, limits, top) {
+  for thread in threads_for(crosses, limits, top) {
     var needle: Hole? = none, length = 0.0
     for stitch in thread.stitches {
       (up, down) = (stitch.up(), stitch.down())
@@ -78,7 +78,7 @@ test "the fox is stitched by the rules" {
 }
 
 test "a block is stitched row by row, with only upright jumps behind it" {
-  [thread] = plan(crosses_of("xxx\nxxx"), Limits { length: 99_000, jump: 2 }, :backslash)
+  [thread] = threads_for(crosses_of("xxx\nxxx"), Limits { length: 99_000, jump: 2 }, :backslash)
     else panic("one thread is enough")
   expect visits([thread]) == ["00 10 20 20 10 00 01 11 21 21 11 01"]
   for i in 1..12 {
@@ -87,12 +87,12 @@ test "a block is stitched row by row, with only upright jumps behind it" {
 }
 
 test "a short thread turns back in time to finish its crosses" {
-  threads = plan(crosses_of("xxx"), Limits { length: 11_000, jump: 3 }, :backslash)
+  threads = threads_for(crosses_of("xxx"), Limits { length: 11_000, jump: 3 }, :backslash)
   expect visits(threads) == ["00 10 10 00", "20 20"]
 }
 
 test "a thread ends where the next cross is too far to jump to" {
   crosses = crosses_of("x\n.\n.\n.\nx")
-  expect plan(crosses, Limits { length: 99_000, jump: 5 }, :backslash).size == 1
-  expect plan(crosses, Limits { length: 99_000, jump: 2 }, :backslash).size == 2
+  expect threads_for(crosses, Limits { length: 99_000, jump: 5 }, :backslash).size == 1
+  expect threads_for(crosses, Limits { length: 99_000, jump: 2 }, :backslash).size == 2
 }

@@ -4,4 +4,4 @@ set -eu
 
 printf 'r = red Berry\nrrr\n' > berry.txt
 "$PROGRAM" berry.txt > counts
-grep -q 'Berry: 3' counts
+grep -q '^Berry  *3  *1 ' counts

@@ -1,0 +1,34 @@
+// Converts between the stitcher's centimeters and the lengths on the grid, which depend on how fine
+// the cloth is.
+import ./grid { square_side }
+import ./thread { UsableLength }
+
+// These bounds are far beyond any real thread or cloth, and keep the arithmetic exact.
+pub type Centimeters = Decimal(1) where 0 <= it <= 1_000_000
+pub type ClothCount = Int where 1 <= it <= 1000
+
+const tenth_millimeters_per_inch = 254
+
+pub data Supplies {
+  thread: Centimeters,  // as it's cut
+  tail: Centimeters,    // kept at each end, for fastening
+  count: ClothCount,    // squares to the inch
+}
+
+// Returns what's left between a thread's tails, or none if that's too short for one cross.
+pub fn Supplies.usable_length(self) -> UsableLength? {
+  millimeters = @thread.units - 2 * @tail.units
+  UsableLength.of(millimeters * 10 * @count * square_side / tenth_millimeters_per_inch)
+}
+
+// Returns the millimeters of floss in these threads and their tails, rounded up.
+pub fn Supplies.millimeters_used(self, threads: Size, stitched_length: Int) -> Int {
+  stitched = (stitched_length * tenth_millimeters_per_inch).ceil_div(10 * @count * square_side)
+  stitched + 2 * @tail.units * threads
+}
+
+// Ten inches of 14-count cloth are 140 squares.
+expect Supplies { thread: 33.4, tail: 4, count: 14 }.usable_length() == 140_000
+expect Supplies { thread: 33.4, tail: 4, count: 14 }.millimeters_used(2, 140_000) == 254 + 160
+expect Supplies { thread: 8.8, tail: 4, count: 14 }.usable_length() is none
+expect Supplies { thread: 5, tail: 4, count: 14 }.usable_length() is none
