@@ -1,5 +1,6 @@
 // Chooses the order of one color's stitches. Each thread starts at the first unstitched cross in
 // reading order, and makes trips from row to row until it's used up or nothing is within a jump.
+// On the way, it turns aside for crosses that it would otherwise strand.
 import ./grid { Hole, Slant, Square, SquareIndex, Stitch, max_side, square_side }
 import ./thread { Limits, Thread }
 import ./trip { Trip }
@@ -8,8 +9,8 @@ import ./trip { Trip }
 const sideways_penalty = 500  // For each column that a jump crosses, since a neat back is upright.
 const split_penalty = 1500    // Starting inside a row leaves the rest of it for another trip.
 
-// The first search for the next trip looks this many squares away, and each later one twice as far.
-const first_reach = 3
+const next_trip_reach = 3  // The next trip is the best of those this near, if there are any.
+const stray_reach = 2  // Going farther for stray crosses saved hardly any threads on sample charts.
 
 // Returns the unstitched squares that have a corner within `reach` columns and rows of the hole.
 fn squares_near(unstitched: Set<Square>, hole: Hole, reach: Int) -> List<Square> {
@@ -96,27 +97,70 @@ fn sew_trip(edit thread: Thread, at: Size, trip: Trip, edit unstitched: Set<Squa
   thread.sew(at, trip, crosses)
 }
 
-// Returns the trip to make after the thread's last stitch, or none if the thread has to end.
+// Returns the distances to search, doubling from `first` to `last` or as far as the thread can
+// jump.
+fn reaches(thread: Thread, first: Int, last: Int) -> List<Int> {
+  farthest = min(last, min(thread.limits.jump, thread.left() / square_side))
+  var all: List<Int> = [], reach = first
+  while reach < farthest {
+    all.push(reach)
+    reach = max(2 * reach, 1)
+  }
+
+  all + [farthest]
+}
+
+// Returns the trip to make after the thread's last stitch, or none if there isn't one.
 fn next_trip(thread: Thread, unstitched: Set<Square>, top: Slant) -> Trip? {
   needle = (try thread.stitches.last()).down()
-  farthest = min(thread.limits.jump, thread.left() / square_side)
-  var reach = min(first_reach, farthest)
-  loop {
+  for reach in reaches(thread, next_trip_reach, thread.limits.jump) {
     starts = squares_near(unstitched, needle, reach)
-    if best_trip(thread, thread.stitches.size, starts, unstitched, top) is some(trip) {
-      return trip
-    }
+    trip = best_trip(thread, thread.stitches.size, starts, unstitched, top)
+    if trip is not none { return trip }
+  }
 
-    if reach >= farthest { return none }
-    reach = min(2 * reach, farthest)
+  none
+}
+
+// Goes along the thread from stitch `first`, and wherever it can, turns aside for a trip that
+// comes back to the next stitch. A detour can have its own detours. None goes below `last_row`.
+fn add_detours(
+  edit thread: Thread,
+  first: Size,
+  reach: Int,
+  last_row: Int,
+  edit unstitched: Set<Square>,
+  top: Slant,
+) {
+  var at = first + 1
+  while at < thread.stitches.size {
+    starts = squares_near(unstitched, thread.stitches[at - 1].down(), reach)
+      .filter(square => square.y <= last_row)
+    if best_trip(thread, at, starts, unstitched, top) is some(trip) {
+      sew_trip(edit thread, at, trip, edit unstitched)
+    } else {
+      at += 1
+    }
   }
 }
 
 fn plan_thread(start: Square, edit unstitched: Set<Square>, limits: Limits, top: Slant) -> Thread {
-  var thread = Thread.new(limits)
-  sew_trip(edit thread, 0, Trip { start, top, is_rightward: true }, edit unstitched)
-  while next_trip(thread, unstitched, top) is some(trip) {
-    sew_trip(edit thread, thread.stitches.size, trip, edit unstitched)
+  var thread = Thread.new(limits), next: Trip? = Trip { start, top, is_rightward: true }
+  while next is some(trip) {
+    end = thread.stitches.size
+    sew_trip(edit thread, end, trip, edit unstitched)
+
+    // The route works downward, so what it leaves beside or above would need a thread of its own.
+    for reach in reaches(thread, 0, stray_reach) {
+      add_detours(edit thread, end, reach, trip.start.y, edit unstitched, top)
+    }
+
+    next = next_trip(thread, unstitched, top)
+  }
+
+  // At a dead end, spend what's left on anything that the thread passed by.
+  for reach in reaches(thread, 0, limits.jump) {
+    add_detours(edit thread, 0, reach, max_side, edit unstitched, top)
   }
 
   thread

@@ -96,3 +96,24 @@ test "a thread ends where the next cross is too far to jump to" {
   expect threads_for(crosses, Limits { length: 99_000, jump: 5 }, :backslash).size == 1
   expect threads_for(crosses, Limits { length: 99_000, jump: 2 }, :backslash).size == 2
 }
+
+test "the far side of a gap is stitched before the row is finished" {
+  threads = threads_for(crosses_of("xx.xx"), Limits { length: 99_000, jump: 2 }, :backslash)
+  expect visits(threads) == ["00 10 30 40 40 30 10 00"]
+}
+
+test "a second ear doesn't need a second thread" {
+  ears = crosses_of("x.....x\nx.....x\nxxxxxxx")
+  expect threads_for(ears, Limits { length: 99_000, jump: 2 }, :backslash).size == 1
+}
+
+test "one long thread stitches a ring with the shortest of jumps" {
+  ring = crosses_of(".xxx.\nxx.xx\nx...x\nxxxxx")
+  expect threads_for(ring, Limits { length: 99_000, jump: 1 }, each(Slant.all)).size == 1
+}
+
+test "the fox's orange takes few more threads than its length alone would" {
+  // 293 crosses with a jump of one square after each stitch would fill 8.1 of these threads.
+  orange = chart.parse(fox).flosses[0].crosses
+  expect threads_for(orange, Limits { length: 203_937, jump: 3 }, :backslash).size <= 11
+}
