@@ -1,9 +1,11 @@
-// The command: reads a chart, and prints how many threads each color takes.
+// The command: reads a chart, saves a picture of its route, and prints how many threads each color
+// takes.
 import cli
 import io
 import system
 import ./chart
 import ./grid { Slant }
+import ./picture
 import ./plan
 import ./supplies { Centimeters, ClothCount, Supplies }
 import ./thread { Jump }
@@ -11,6 +13,7 @@ import ./thread { Jump }
 // Plans the needle's route through a cross-stitch chart.
 data Options {
   chart: cli.File,           // the chart to stitch
+  out: cli.File,             // where to save the picture
   thread: Centimeters = 45,  // the length that each thread is cut to
   jump: Jump = 3,            // the longest jump allowed behind the cloth
   tail: Centimeters = 4,     // the length to keep at each end of a thread, for fastening
@@ -20,6 +23,7 @@ data Options {
 
 Options is cli.Cli {
   chart as "CHART",
+  out as "SVG",
   thread as "--thread CM",
   jump as "--jump SQUARES",
   tail as "--tail CM",
@@ -34,6 +38,14 @@ fn report_error(exit_code: u8, message: Str) -> u8 {
 fn main() -> u8 {
   options = cli.read<Options>("needle") catch e { return cli.report(e) }
   text = io.read_text(options.chart.path()) catch e { return report_error(2, "{e}") }
+  is_overwrite = io.is_same_file(options.chart.path(), options.out.path()) catch e {
+    return report_error(3, "{e}")
+  }
+
+  if is_overwrite {
+    return cli.report(cli.invalid("needle", "SVG is the same file as CHART"))
+  }
+
   pattern = chart.parse(text) catch e {
     return report_error(1, "{options.chart.text()}: {e.message()}")
   }
@@ -42,6 +54,10 @@ fn main() -> u8 {
   planned = plan.make(pattern, supplies, options.jump, options.top) else return cli.report(
     cli.invalid("needle", "--thread is too short for one cross and two tails")
   )
+
+  io.save_or_print(options.out.path(), add => add(picture.svg(planned))) catch e {
+    return report_error(3, "{e}")
+  }
 
   io.write_stdout(planned.thread_count()) catch e { return report_error(3, "{e}") }
   0

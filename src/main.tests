@@ -1,5 +1,5 @@
 // These tests run the real main on a simulated machine.
-import server/scenarios { CommandResult, run_command }
+import server/scenarios { CommandResult, read_file, run_command }
 
 const berry = "r = red Berry\ng = green Leaf\n.g.\nrrr\n"
 
@@ -17,36 +17,49 @@ test "prints a thread count for each color" with scenarios {
 
     """
   with_tool(() => {
-    expect run_command("berry --thread 9.5") == CommandResult { stdout: count }
+    expect run_command("berry out.svg --thread 9.5") == CommandResult { stdout: count }
   })
 }
 
 test "shorter tails and finer cloth take fewer threads" with scenarios {
   with_tool(() => {
     for option in ["--tail 3", "--count 32"] {
-      expect run_command("berry --thread 9.5 {option}").stdout.contains("Berry        3        1")
+      expect run_command("berry out.svg --thread 9.5 {option}").stdout
+        .contains("Berry        3        1")
     }
   })
 }
 
 test "refuses limits that nothing can be stitched within" with scenarios {
   with_tool(() => {
-    short = run_command("berry --thread 8.8")
+    short = run_command("berry out.svg --thread 8.8")
     expect short.exit_code == 2 and short.stderr.contains("--thread is too short")
     for option in ["--jump 0", "--count 0", "--tail=-1", "--top upright"] {
-      expect run_command("berry {option}").exit_code == 2
+      expect run_command("berry out.svg {option}").exit_code == 2
     }
   })
 }
 
 test "says what's wrong with a chart" with scenarios {
   with_tool(() => {
-    expect run_command("typo") == CommandResult {
+    expect run_command("typo out.svg") == CommandResult {
       exit_code: 1,
       stderr: "needle: typo: line 2: 'x' isn't in the key above this row\n",
     }
 
-    expect run_command("lost")
+    expect run_command("lost out.svg")
       == CommandResult { exit_code: 2, stderr: "needle: \"lost\": no such file or folder\n" }
+  })
+}
+
+test "saves the picture, but never over the chart or for a bad chart" with scenarios {
+  with_tool(() => {
+    expect run_command("typo out.svg").exit_code == 1 and read_file("out.svg") is none
+    expect run_command("berry ./berry").exit_code == 2 and read_file("berry") == berry
+    expect run_command("berry lost/out.svg").exit_code == 3
+    expect run_command("berry out.svg").exit_code == 0
+    expect read_file("out.svg") is some(svg)
+      and svg.starts_with("<svg")
+      and svg.ends_with("</svg>\n")
   })
 }

@@ -3,5 +3,6 @@
 set -eu
 
 printf 'r = red Berry\nrrr\n' > berry.txt
-"$PROGRAM" berry.txt > counts
+"$PROGRAM" berry.txt berry.svg > counts
 grep -q '^Berry  *3  *1 ' counts
+grep -q '</svg>' berry.svg

@@ -1,0 +1,111 @@
+// Draws the two sides of the cloth. Both use the front's coordinates, and the back is then
+// mirrored, as it is when the stitcher turns her work over.
+import colors { Color }
+import markup
+import ./chart { Floss }
+import ./grid { Hole, Stitch }
+import ./plan { Plan }
+import ./thread { Thread }
+
+pub type Side = front | back
+
+pub const panel_width = 610
+pub const panel_height = 640
+
+const unit = 100  // A square's side, in the drawing's coordinates. The shapes below assume it.
+const margin_squares = 3
+
+// The diagonal runs from the hole at (0, 0) to the one at (100, 100), and shows two strands.
+pub const definitions: Html = """
+  <pattern id="weave" width="100" height="100" patternUnits="userSpaceOnUse">
+    <rect width="100" height="100" fill="#e4d9c1"/>
+    <path d="M35 8V92M65 8V92" stroke="#ece3cf" stroke-width="18"/>
+    <path d="M0 0H100V100H0Z" fill="none" stroke="#d8cbae" stroke-width="7"/>
+    <path d="M0 0h0M100 0h0M0 100h0M100 100h0" stroke="#a3926f" stroke-width="20" stroke-linecap="round"/>
+  </pattern>
+  <g id="diagonal">
+    <path d="M13 13L87 87" pathLength="1" stroke="#2a1a0c" stroke-opacity=".42" stroke-width="47"/>
+    <path d="M13 13L87 87" pathLength="1" stroke-width="39"/>
+    <path d="M20 15Q60 44 87 78" pathLength="1" stroke="#fff" stroke-opacity=".3" stroke-width="8"/>
+    <path d="M13 22Q40 56 80 85" pathLength="1" stroke="#fff" stroke-opacity=".14" stroke-width="8"/>
+  </g>
+  """
+
+pub fn paint(color: Color) -> Text { "#{Int(color.rgba >> 8).hex(6)}" }
+
+fn point(hole: Hole) -> Text { "{hole.x * unit} {hole.y * unit}" }
+
+fn diagonal(stitch: Stitch) -> Html {
+  (up, down) = (stitch.up(), stitch.down())
+  "<use href='#diagonal' transform='matrix({down.x - up.x} 0 0 {down.y - up.y} {point(up)})'/>\n"
+}
+
+// A stretch of thread on the back, with an outline so that pale colors show.
+fn strand(kind: Str, path: Str) -> Html {
+  """
+    <g class="{kind}"><path d="{path}" pathLength="1" stroke="#5c4a33" stroke-width="25"/><path d="{path}" pathLength="1"/></g>
+
+    """
+}
+
+// It bows to one side on the way out and the other on the way back, since both use the same holes.
+fn jump(before: Stitch, after: Stitch) -> Html {
+  (from, to) = (before.down(), after.up())
+  bow = if before.is_rightward { 22 } else { -22 }
+  bow_x = (from.x + to.x) * unit / 2 + bow * (to.y - from.y).sign()
+  bow_y = (from.y + to.y) * unit / 2 - bow * (to.x - from.x).sign()
+  strand("jump", "M{point(from)}Q{bow_x} {bow_y} {point(to)}")
+}
+
+// A thread's first tail has a loop, and its last has a wave. They aren't to scale.
+fn first_tail(hole: Hole) -> Html {
+  strand("tail", "M{point(hole)}m-50 -35a22 22 0 1 0 -1 1l51 34")
+}
+
+fn last_tail(hole: Hole) -> Html { strand("tail", "M{point(hole)}q5 -35 35 -30t35 -25t30 -25") }
+
+fn thread_on(side: Side, thread: Thread) -> List<Html> {
+  if side == :front { return thread.stitches.map(stitch => diagonal(stitch)) }
+
+  var parts = List<Html>()
+  for index, stitch in thread.stitches {
+    if index == 0 { parts.push(first_tail(stitch.up())) }
+    parts.push(match thread.stitches.get(index + 1) {
+      some(next) => jump(stitch, next)
+      none => last_tail(stitch.down())
+    })
+  }
+
+  parts
+}
+
+// Tints a color's squares, as on a printed kit.
+fn tint(floss: Floss) -> Html {
+  squares = floss.crosses.map(square => "M{square.x * unit} {square.y * unit}h100v100h-100z")
+  "<path d='{squares.join("")}' fill='{paint(floss.color)}' opacity='.2'/>\n"
+}
+
+// Returns one side, filling a panel whose top left is at (0, 0).
+pub fn draw(side: Side, plan: Plan) -> Html {
+  var layers = List<Html>()
+  if side == :front { layers = plan.flosses.map(part => tint(part.floss)) }
+  for part in plan.flosses {
+    for thread in part.threads {
+      layers.push("<g stroke='{paint(part.floss.color)}'>\n{thread_on(side, thread)}</g>\n")
+    }
+  }
+
+  scale = min(
+    F64(panel_width) / F64((plan.width + margin_squares) * unit),
+    F64(panel_height) / F64((plan.height + margin_squares) * unit),
+  )
+  (width, height) = (F64(panel_width) / scale, F64(panel_height) / scale)
+  (middle_x, middle_y) = (F64(plan.width * unit / 2), F64(plan.height * unit / 2))
+  mirror = if side == :back { -1.0 } else { 1.0 }
+  """
+    <g id="{side.name}" transform="translate({panel_width / 2} {panel_height / 2}) scale({mirror * scale} {scale}) translate({-middle_x} {-middle_y})">
+    <rect x="{middle_x - width / 2.0}" y="{middle_y - height / 2.0}" width="{width}" height="{height}" rx="{14.0 / scale}" fill="url(#weave)"/>
+    <g fill="none" stroke-width="17" stroke-linecap="round">
+    {layers}</g></g>
+    """
+}

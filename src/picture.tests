@@ -1,0 +1,28 @@
+import ./chart
+import ./supplies { Supplies }
+
+fn picture_of(text: Str) -> Text {
+  supplies = Supplies { thread: 45, tail: 4, count: 14 }
+  svg(plan.make(chart.parse(text), supplies, 3, :backslash) else panic("45 cm is long enough"))
+}
+
+test "the front has both diagonals, the top one last, and the back has the jump between them" {
+  (front, some(back)) = picture_of("r = #0a0b0c\n.r").cut_text(`id="back"`) else panic("no back")
+  (_, some(after_bottom)) = front.cut_text("matrix(1 0 0 -1 100 100)") else panic("no bottom")
+  expect after_bottom.contains("matrix(-1 0 0 -1 200 100)")
+  expect front.count("<use") == 2 and front.count(`class="jump"`) == 0
+  expect back.count("<use") == 0 and back.count(`class="jump"`) == 1
+  expect back.contains("M200 0Q222 50 200 100") and back.count(`class="tail"`) == 2
+  expect front.contains("stroke='#0a0b0c'") and back.contains("stroke='#0a0b0c'")
+}
+
+test "only the back is mirrored" {
+  (front, some(back)) = picture_of("r = red\nr").cut_text(`id="back"`) else panic("no back")
+  expect not front.contains("scale(-") and back.contains("scale(-")
+}
+
+test "a title or a name can't become markup" {
+  picture = picture_of("title: <script>\nr = red R&B <b>\nr")
+  expect picture.contains("&lt;script&gt;") and picture.contains("R&amp;B &lt;b&gt;")
+  expect not picture.contains("<script") and not picture.contains("<b>")
+}
