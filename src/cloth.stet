@@ -5,7 +5,8 @@ import markup
 import ./chart { Floss }
 import ./grid { Hole, Stitch }
 import ./plan { Plan }
-import ./thread { Thread }
+import ./smil
+import ./timeline { Span, Turn }
 
 pub type Side = front | back
 
@@ -35,48 +36,57 @@ pub fn paint(color: Color) -> Text { "#{Int(color.rgba >> 8).hex(6)}" }
 
 fn point(hole: Hole) -> Text { "{hole.x * unit} {hole.y * unit}" }
 
-fn diagonal(stitch: Stitch) -> Html {
+fn diagonal(stitch: Stitch, span: Span) -> Html {
   (up, down) = (stitch.up(), stitch.down())
-  "<use href='#diagonal' transform='matrix({down.x - up.x} 0 0 {down.y - up.y} {point(up)})'/>\n"
+  "<use href='#diagonal' transform='matrix({down.x - up.x} 0 0 {down.y - up.y} {point(up)})'>{smil.draw_stroke(span)}</use>\n"
 }
 
 // A stretch of thread on the back, with an outline so that pale colors show.
-fn strand(kind: Str, path: Str) -> Html {
+fn strand(kind: Str, path: Str, span: Span) -> Html {
   """
-    <g class="{kind}"><path d="{path}" pathLength="1" stroke="#5c4a33" stroke-width="25"/><path d="{path}" pathLength="1"/></g>
+    <g class="{kind}"><path d="{path}" pathLength="1" stroke="#5c4a33" stroke-width="25"/><path d="{path}" pathLength="1"/>{smil.draw_stroke(span)}</g>
 
     """
 }
 
 // It bows to one side on the way out and the other on the way back, since both use the same holes.
-fn jump(before: Stitch, after: Stitch) -> Html {
+fn jump(before: Stitch, after: Stitch, span: Span) -> Html {
   (from, to) = (before.down(), after.up())
   bow = if before.is_rightward { 22 } else { -22 }
   bow_x = (from.x + to.x) * unit / 2 + bow * (to.y - from.y).sign()
   bow_y = (from.y + to.y) * unit / 2 - bow * (to.x - from.x).sign()
-  strand("jump", "M{point(from)}Q{bow_x} {bow_y} {point(to)}")
+  strand("jump", "M{point(from)}Q{bow_x} {bow_y} {point(to)}", span)
 }
 
 // A thread's first tail has a loop, and its last has a wave. They aren't to scale.
-fn first_tail(hole: Hole) -> Html {
-  strand("tail", "M{point(hole)}m-50 -35a22 22 0 1 0 -1 1l51 34")
+fn first_tail(hole: Hole, span: Span) -> Html {
+  strand("tail", "M{point(hole)}m-50 -35a22 22 0 1 0 -1 1l51 34", span)
 }
 
-fn last_tail(hole: Hole) -> Html { strand("tail", "M{point(hole)}q5 -35 35 -30t35 -25t30 -25") }
+fn last_tail(hole: Hole, span: Span) -> Html {
+  strand("tail", "M{point(hole)}q5 -35 35 -30t35 -25t30 -25", span)
+}
 
-fn thread_on(side: Side, thread: Thread) -> List<Html> {
-  if side == :front { return thread.stitches.map(stitch => diagonal(stitch)) }
-
+fn thread_on(side: Side, turn: Turn, color: Color) -> Html {
   var parts = List<Html>()
-  for index, stitch in thread.stitches {
-    if index == 0 { parts.push(first_tail(stitch.up())) }
-    parts.push(match thread.stitches.get(index + 1) {
-      some(next) => jump(stitch, next)
-      none => last_tail(stitch.down())
+  for index, stitch in turn.thread.stitches {
+    if side == :front {
+      parts.push(diagonal(stitch, turn.stitch(index)))
+      continue
+    }
+
+    if index == 0 { parts.push(first_tail(stitch.up(), turn.first_tail())) }
+    parts.push(match turn.thread.stitches.get(index + 1) {
+      some(next) => jump(stitch, next, turn.after_stitch(index))
+      none => last_tail(stitch.down(), turn.after_stitch(index))
     })
   }
 
-  parts
+  """
+    <g class="thread" stroke="{paint(color)}">{smil.hide_until(turn.start)}{smil.hide_undrawn_strokes(turn.whole())}
+    {parts}</g>
+
+    """
 }
 
 // Tints a color's squares, as on a printed kit.
@@ -86,13 +96,11 @@ fn tint(floss: Floss) -> Html {
 }
 
 // Returns one side, filling a panel whose top left is at (0, 0).
-pub fn draw(side: Side, plan: Plan) -> Html {
+pub fn draw(side: Side, plan: Plan, turns: [Turn]) -> Html {
   var layers = List<Html>()
   if side == :front { layers = plan.flosses.map(part => tint(part.floss)) }
-  for part in plan.flosses {
-    for thread in part.threads {
-      layers.push("<g stroke='{paint(part.floss.color)}'>\n{thread_on(side, thread)}</g>\n")
-    }
+  for turn in turns {
+    layers.push(thread_on(side, turn, plan.flosses[turn.floss].floss.color))
   }
 
   scale = min(
@@ -105,7 +113,7 @@ pub fn draw(side: Side, plan: Plan) -> Html {
   """
     <g id="{side.name}" transform="translate({panel_width / 2} {panel_height / 2}) scale({mirror * scale} {scale}) translate({-middle_x} {-middle_y})">
     <rect x="{middle_x - width / 2.0}" y="{middle_y - height / 2.0}" width="{width}" height="{height}" rx="{14.0 / scale}" fill="url(#weave)"/>
-    <g fill="none" stroke-width="17" stroke-linecap="round">
+    <g fill="none" stroke-width="17" stroke-linecap="round" stroke-dasharray="1 2">
     {layers}</g></g>
     """
 }

@@ -1,5 +1,5 @@
-// The command: reads a chart, saves a picture of its route, and prints how many threads each color
-// takes.
+// The command: reads a chart, saves an animation of its route, and prints how many threads each
+// color takes.
 import cli
 import io
 import system
@@ -9,16 +9,18 @@ import ./picture
 import ./plan
 import ./supplies { Centimeters, ClothCount, Supplies }
 import ./thread { Jump }
+import ./timeline { Speed }
 
 // Plans the needle's route through a cross-stitch chart.
 data Options {
   chart: cli.File,           // the chart to stitch
-  out: cli.File,             // where to save the picture
+  out: cli.File,             // where to save the animation
   thread: Centimeters = 45,  // the length that each thread is cut to
   jump: Jump = 3,            // the longest jump allowed behind the cloth
   tail: Centimeters = 4,     // the length to keep at each end of a thread, for fastening
   count: ClothCount = 14,    // the cloth's squares to the inch
   top: Slant = :backslash,   // how the top diagonal slants
+  speed: Speed = 8,          // how many diagonals the animation sews in a second
 }
 
 Options is cli.Cli {
@@ -55,7 +57,7 @@ fn main() -> u8 {
     cli.invalid("needle", "--thread is too short for one cross and two tails")
   )
 
-  io.save_or_print(options.out.path(), add => add(picture.svg(planned))) catch e {
+  io.save_or_print(options.out.path(), add => add(picture.svg(planned, options.speed))) catch e {
     return report_error(3, "{e}")
   }
 

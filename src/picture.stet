@@ -2,6 +2,7 @@
 import markup
 import ./cloth { Side, paint, panel_height, panel_width }
 import ./plan { FlossPlan, Plan }
+import ./timeline { Speed, Turn }
 
 const panels_top = 140
 const key_width = 260
@@ -11,11 +12,11 @@ fn font_size_to_fit(text: Str, width: Int, largest: F64) -> F64 {
   min(largest, 1.8 * F64(width) / F64(max(text.char_count(), 1)))
 }
 
-fn panel(side: Side, left: Int, label: Str, plan: Plan) -> Html {
+fn panel(side: Side, left: Int, label: Str, plan: Plan, turns: [Turn]) -> Html {
   """
     <g transform="translate({left} {panels_top})">
     <text x="4" y="-14" font-size="22">{label}</text>
-    {cloth.draw(side, plan)}
+    {cloth.draw(side, plan, turns)}
     </g>
     """
 }
@@ -46,7 +47,8 @@ fn key(plan: Plan) -> Html {
     """
 }
 
-pub fn svg(plan: Plan) -> Text {
+pub fn svg(plan: Plan, speed: Speed) -> Text {
+  turns = timeline.turns(plan, speed)
   title = if plan.title.is_empty() { "Cross-stitch needle route" } else { plan.title }
   page: Html = """
     <svg xmlns="http://www.w3.org/2000/svg" viewBox="0 0 1600 900" font-family="Georgia, 'Liberation Serif', serif" fill="#3d3024">
@@ -54,8 +56,8 @@ pub fn svg(plan: Plan) -> Text {
     <defs>{cloth.definitions}</defs>
     <rect width="1600" height="900" fill="#fbf7ee"/>
     <text x="40" y="72" font-size="{font_size_to_fit(title, 1500, 44.0)}">{title}</text>
-    {panel(:front, 40, "Front", plan)}
-    {panel(:back, 64 + panel_width, "Back, turned over left to right", plan)}
+    {panel(:front, 40, "Front", plan, turns)}
+    {panel(:back, 64 + panel_width, "Back, turned over left to right", plan, turns)}
     {key(plan)}
     </svg>
 

@@ -3,7 +3,7 @@ import ./supplies { Supplies }
 
 fn picture_of(text: Str) -> Text {
   supplies = Supplies { thread: 45, tail: 4, count: 14 }
-  svg(plan.make(chart.parse(text), supplies, 3, :backslash) else panic("45 cm is long enough"))
+  svg(plan.make(chart.parse(text), supplies, 3, :backslash) else panic("45 cm is long enough"), 10)
 }
 
 test "the front has both diagonals, the top one last, and the back has the jump between them" {
@@ -13,7 +13,7 @@ test "the front has both diagonals, the top one last, and the back has the jump 
   expect front.count("<use") == 2 and front.count(`class="jump"`) == 0
   expect back.count("<use") == 0 and back.count(`class="jump"`) == 1
   expect back.contains("M200 0Q222 50 200 100") and back.count(`class="tail"`) == 2
-  expect front.contains("stroke='#0a0b0c'") and back.contains("stroke='#0a0b0c'")
+  expect front.contains("stroke=\"#0a0b0c\"") and back.contains("stroke=\"#0a0b0c\"")
 }
 
 test "only the back is mirrored" {
@@ -25,4 +25,15 @@ test "a title or a name can't become markup" {
   picture = picture_of("title: <script>\nr = red R&B <b>\nr")
   expect picture.contains("&lt;script&gt;") and picture.contains("R&amp;B &lt;b&gt;")
   expect not picture.contains("<script") and not picture.contains("<b>")
+}
+
+test "each stroke is drawn in its own beat" {
+  (front, some(back)) = picture_of("r = red\nr").cut_text(`id="back"`) else panic("no back")
+  for start in [1250, 1750] {
+    expect front.contains("values='1;0' begin='{start}ms' dur='250ms'")
+  }
+
+  for start in [1000, 1500, 2000] {
+    expect back.contains("values='1;0' begin='{start}ms' dur='250ms'")
+  }
 }
