@@ -15,8 +15,10 @@ pub const panel_height = 640
 
 const unit = 100  // A square's side, in the drawing's coordinates. The shapes below assume it.
 const margin_squares = 3
+const faint = 0.45
 
-// The diagonal runs from the hole at (0, 0) to the one at (100, 100), and shows two strands.
+// The diagonal runs from the hole at (0, 0) to the one at (100, 100), and shows two strands. The
+// needle's point is at (0, 0), and it's in the page's units, to be the same size on any chart.
 pub const definitions: Html = """
   <pattern id="weave" width="100" height="100" patternUnits="userSpaceOnUse">
     <rect width="100" height="100" fill="#e4d9c1"/>
@@ -29,6 +31,15 @@ pub const definitions: Html = """
     <path d="M13 13L87 87" pathLength="1" stroke-width="39"/>
     <path d="M20 15Q60 44 87 78" pathLength="1" stroke="#fff" stroke-opacity=".3" stroke-width="8"/>
     <path d="M13 22Q40 56 80 85" pathLength="1" stroke="#fff" stroke-opacity=".14" stroke-width="8"/>
+  </g>
+  <g id="needle" fill="none" stroke-linecap="round">
+    <circle r="9" fill="#fff" fill-opacity=".45" stroke="#1d6fa5" stroke-width="2"/>
+    <g transform="rotate(-55)">
+      <path d="M0 0Q14 -2.6 52 -2.4Q70 -5.5 71 0Q70 5.5 52 2.4Q14 2.6 0 0Z" fill="#e9eef2" stroke="#39434c" stroke-width="1.2"/>
+      <path d="M58 0H66" stroke="#39434c" stroke-width="2"/>
+      <path d="M62 0q-2 16 -16 22t-14 20" stroke="#5c4a33" stroke-width="4.4"/>
+      <path d="M62 0q-2 16 -16 22t-14 20" stroke-width="3"/>
+    </g>
   </g>
   """
 
@@ -67,7 +78,7 @@ fn last_tail(hole: Hole, span: Span) -> Html {
   strand("tail", "M{point(hole)}q5 -35 35 -30t35 -25t30 -25", span)
 }
 
-fn thread_on(side: Side, turn: Turn, color: Color) -> Html {
+fn thread_on(side: Side, turn: Turn) -> Html {
   var parts = List<Html>()
   for index, stitch in turn.thread.stitches {
     if side == :front {
@@ -83,8 +94,25 @@ fn thread_on(side: Side, turn: Turn, color: Color) -> Html {
   }
 
   """
-    <g class="thread" stroke="{paint(color)}">{smil.hide_until(turn.start)}{smil.hide_undrawn_strokes(turn.whole())}
+    <g class="thread" stroke="{paint(turn.part.floss.color)}">{smil.hide_until(turn.start)}{smil.hide_undrawn_strokes(turn.whole())}
     {parts}</g>
+
+    """
+}
+
+// The needle's point leads the thread on both sides. It's faint while it's behind the cloth.
+fn needle(side: Side, turn: Turn, scale: F64) -> Html {
+  stitches = turn.thread.stitches
+  var holes = stitches.flat_map(stitch => [stitch.up(), stitch.down()].list())
+  holes.insert(0, stitches[0].up())  // It waits for a beat at each tail.
+  holes.push(stitches[stitches.size - 1].down())
+
+  (at_jumps, at_stitches) = if side == :back { (1.0, faint) } else { (faint, 1.0) }
+  """
+    <g class="needle" display="none" opacity="{at_jumps}" stroke="{paint(turn.part.floss.color)}">{smil.show_during(turn.whole())}
+    {smil.move_through(holes.map(hole => (hole.x * unit, hole.y * unit)), turn.sewing())}
+    {smil.alternate_opacity(at_jumps, at_stitches, turn.beat, turn.sewing())}
+    <use href="#needle" transform="scale({1.0 / scale})"/></g>
 
     """
 }
@@ -99,9 +127,7 @@ fn tint(floss: Floss) -> Html {
 pub fn draw(side: Side, plan: Plan, turns: [Turn]) -> Html {
   var layers = List<Html>()
   if side == :front { layers = plan.flosses.map(part => tint(part.floss)) }
-  for turn in turns {
-    layers.push(thread_on(side, turn, plan.flosses[turn.floss].floss.color))
-  }
+  for turn in turns { layers.push(thread_on(side, turn)) }
 
   scale = min(
     F64(panel_width) / F64((plan.width + margin_squares) * unit),
@@ -109,11 +135,13 @@ pub fn draw(side: Side, plan: Plan, turns: [Turn]) -> Html {
   )
   (width, height) = (F64(panel_width) / scale, F64(panel_height) / scale)
   (middle_x, middle_y) = (F64(plan.width * unit / 2), F64(plan.height * unit / 2))
+  needles = turns.map(turn => needle(side, turn, scale))
   mirror = if side == :back { -1.0 } else { 1.0 }
   """
     <g id="{side.name}" transform="translate({panel_width / 2} {panel_height / 2}) scale({mirror * scale} {scale}) translate({-middle_x} {-middle_y})">
     <rect x="{middle_x - width / 2.0}" y="{middle_y - height / 2.0}" width="{width}" height="{height}" rx="{14.0 / scale}" fill="url(#weave)"/>
     <g fill="none" stroke-width="17" stroke-linecap="round" stroke-dasharray="1 2">
-    {layers}</g></g>
+    {layers}</g>
+    {needles}</g>
     """
 }

@@ -1,11 +1,17 @@
-// Lays out the SVG in a video's 16:9 frame: the front, the back, and the thread count beside them.
+// Lays out the SVG in a video's 16:9 frame: the front, the back, the thread count beside them, and
+// the thread in the needle below.
 import markup
 import ./cloth { Side, paint, panel_height, panel_width }
 import ./plan { FlossPlan, Plan }
-import ./timeline { Speed, Turn }
+import ./smil
+import ./supplies { Supplies }
+import ./thread { jump_length, stitch_length }
+import ./timeline { Span, Speed, Turn }
 
 const panels_top = 140
+const back_left = 64 + panel_width
 const key_width = 260
+const gauge_width = 610
 
 // Returns a font size, up to `largest`, at which the text is about `width` wide or less.
 fn font_size_to_fit(text: Str, width: Int, largest: F64) -> F64 {
@@ -47,6 +53,48 @@ fn key(plan: Plan) -> Html {
     """
 }
 
+// Returns how many millimeters of the thread are free at the start, and after each beat.
+fn millimeters_left(turn: Turn, supplies: Supplies) -> List<Int> {
+  (whole, tail) = (supplies.thread.units, supplies.tail.units)
+  var left: List<Int> = [whole, whole - tail], stitched = 0
+  for index, stitch in turn.thread.stitches {
+    stitched += stitch_length
+    left.push(whole - tail - supplies.millimeters(stitched))
+    if turn.thread.stitches.get(index + 1) is some(next) {
+      stitched += jump_length(stitch, next)
+      left.push(whole - tail - supplies.millimeters(stitched))
+    }
+  }
+
+  left + [whole - 2 * tail - supplies.millimeters(stitched)]
+}
+
+// Names the thread that's in the needle, and shows it getting shorter.
+fn status(turn: Turn, supplies: Supplies) -> Html {
+  caption = "{turn.part.floss.name}, thread {turn.number} of {turn.part.threads.size}"
+  widths = millimeters_left(turn, supplies)
+    .map(left => F64(gauge_width * left) / F64(supplies.thread.units))
+  fastening = Span { start: turn.sewing().end(), length: turn.whole().end() - turn.sewing().end() }
+  """
+    <g class="status" display="none">{smil.show_during(turn.whole())}
+    <text x="44" y="846" font-size="{font_size_to_fit(caption, panel_width, 30.0)}">{caption}</text>
+    <g transform="translate({back_left} 812)">
+    <text x="4" y="10" font-size="20">Thread left</text>
+    <text x="{gauge_width}" y="10" font-size="20" text-anchor="end" display="none">Fasten off{smil.show_during(fastening)}</text>
+    <rect y="22" width="{gauge_width}" height="16" rx="8" fill="#e4d9c1"/>
+    <rect y="22" height="16" rx="8" fill="{paint(turn.part.floss.color)}" stroke="#5c4a33">{smil.resize_through(widths, turn.sewing())}</rect>
+    </g></g>
+
+    """
+}
+
+fn closing_caption(plan: Plan, turns: [Turn]) -> Html {
+  crosses = plan.flosses.sum(part => part.floss.crosses.size).with_noun("cross", "crosses")
+  threads = turns.size.with_noun("thread", "threads")
+  end = turns.last().map(turn => turn.whole().end()) else 0s
+  "<text x='44' y='846' font-size='30'>Finished: {crosses} from {threads}{smil.hide_until(end)}</text>"
+}
+
 pub fn svg(plan: Plan, speed: Speed) -> Text {
   turns = timeline.turns(plan, speed)
   title = if plan.title.is_empty() { "Cross-stitch needle route" } else { plan.title }
@@ -57,8 +105,10 @@ pub fn svg(plan: Plan, speed: Speed) -> Text {
     <rect width="1600" height="900" fill="#fbf7ee"/>
     <text x="40" y="72" font-size="{font_size_to_fit(title, 1500, 44.0)}">{title}</text>
     {panel(:front, 40, "Front", plan, turns)}
-    {panel(:back, 64 + panel_width, "Back, turned over left to right", plan, turns)}
+    {panel(:back, back_left, "Back, turned over left to right", plan, turns)}
     {key(plan)}
+    {turns.map(turn => status(turn, plan.supplies))}
+    {closing_caption(plan, turns)}
     </svg>
 
     """

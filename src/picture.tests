@@ -1,5 +1,4 @@
 import ./chart
-import ./supplies { Supplies }
 
 fn picture_of(text: Str) -> Text {
   supplies = Supplies { thread: 45, tail: 4, count: 14 }
@@ -10,8 +9,8 @@ test "the front has both diagonals, the top one last, and the back has the jump 
   (front, some(back)) = picture_of("r = #0a0b0c\n.r").cut_text(`id="back"`) else panic("no back")
   (_, some(after_bottom)) = front.cut_text("matrix(1 0 0 -1 100 100)") else panic("no bottom")
   expect after_bottom.contains("matrix(-1 0 0 -1 200 100)")
-  expect front.count("<use") == 2 and front.count(`class="jump"`) == 0
-  expect back.count("<use") == 0 and back.count(`class="jump"`) == 1
+  expect front.count("#diagonal") == 2 and front.count(`class="jump"`) == 0
+  expect back.count("#diagonal") == 0 and back.count(`class="jump"`) == 1
   expect back.contains("M200 0Q222 50 200 100") and back.count(`class="tail"`) == 2
   expect front.contains("stroke=\"#0a0b0c\"") and back.contains("stroke=\"#0a0b0c\"")
 }
@@ -36,4 +35,17 @@ test "each stroke is drawn in its own beat" {
   for start in [1000, 1500, 2000] {
     expect back.contains("values='1;0' begin='{start}ms' dur='250ms'")
   }
+}
+
+test "the needle goes from hole to hole on both sides, as the thread gets shorter" {
+  picture = picture_of("r = red\nr")
+  expect picture.count("values='0 100;0 100;100 0;100 100;0 0;0 0' begin='1000ms' dur='1250ms'")
+    == 2
+
+  // 450 mm, less a tail of 40, then 4, 6 and 9 in all for the cross, and then the other tail.
+  expect picture.contains(
+    "values='610.0;555.8;550.4;547.6;543.6;489.4' begin='1000ms' dur='1250ms'"
+  )
+  expect picture.contains("red, thread 1 of 1")
+    and picture.contains("Finished: 1 cross from 1 thread")
 }

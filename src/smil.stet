@@ -30,3 +30,28 @@ pub fn draw_stroke(span: Span) -> Html {
     "<animate attributeName='stroke-dashoffset' values='1;0' {timing(span)} fill='freeze'/>"
   )
 }
+
+// Shows an element that has display="none".
+pub fn show_during(span: Span) -> Html { hold("display", "inline", span) }
+
+// Moves through the points, taking the same time from each to the next, and stays at the last.
+pub fn move_through(points: [(Int, Int)], span: Span) -> Html {
+  values = points.map(((x, y)) => "{x} {y}").join(";")
+  markup.any_html(
+    "<animateTransform attributeName='transform' type='translate' values='{values}' {timing(span)} fill='freeze'/>"
+  )
+}
+
+// Like `move_through`, for a rectangle's width.
+pub fn resize_through(widths: [F64], span: Span) -> Html {
+  values = widths.map(width => width.to_fixed(1)).join(";")
+  markup.any_html("<animate attributeName='width' values='{values}' {timing(span)} fill='freeze'/>")
+}
+
+// Switches between two opacities on each beat.
+pub fn alternate_opacity(first: F64, second: F64, beat: Duration, span: Span) -> Html {
+  cycle = timing(Span { start: span.start, length: beat * 2 })
+  markup.any_html(
+    "<animate attributeName='opacity' values='{first};{second}' calcMode='discrete' {cycle} repeatDur='{clock(span.length)}'/>"
+  )
+}

@@ -21,10 +21,14 @@ pub fn Supplies.usable_length(self) -> UsableLength? {
   UsableLength.of(millimeters * 10 * @count * square_side / tenth_millimeters_per_inch)
 }
 
-// Returns the millimeters of floss in these threads and their tails, rounded up.
+// Converts a length on the grid, rounding up.
+pub fn Supplies.millimeters(self, length: Int) -> Int {
+  (length * tenth_millimeters_per_inch).ceil_div(10 * @count * square_side)
+}
+
+// Returns the millimeters of floss in these threads and their tails.
 pub fn Supplies.millimeters_used(self, threads: Size, stitched_length: Int) -> Int {
-  stitched = (stitched_length * tenth_millimeters_per_inch).ceil_div(10 * @count * square_side)
-  stitched + 2 * @tail.units * threads
+  @millimeters(stitched_length) + 2 * @tail.units * threads
 }
 
 // Ten inches of 14-count cloth are 140 squares.

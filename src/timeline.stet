@@ -1,6 +1,6 @@
 // When each thread is sewn. A thread's time is a run of equal beats, which alternate between the
 // sides: its first tail on the back, a stitch on the front, a jump, and so on to its last tail.
-import ./plan { Plan }
+import ./plan { FlossPlan, Plan }
 import ./thread { Thread }
 
 pub type Speed = Int where 1 <= it <= 10_000  // Diagonals a second.
@@ -15,8 +15,14 @@ pub data Span { start: Duration, length: Duration }
 
 pub fn Span.end(self) -> Duration { @start + @length }
 
-// One thread's turn. `floss` is a position in the plan, and `number` counts its threads from 1.
-pub data Turn { floss: Size, number: Int, thread: read Thread, start: Duration, beat: Duration }
+// One thread's turn. `number` counts its color's threads from 1.
+pub data Turn {
+  part: read FlossPlan,
+  number: Int,
+  thread: read Thread,
+  start: Duration,
+  beat: Duration,
+}
 
 fn Turn.beat_at(self, index: Int) -> Span { Span { start: @start + @beat * index, length: @beat } }
 
@@ -39,10 +45,10 @@ pub fn Turn.whole(self) -> Span {
 
 pub fn turns(plan: Plan, speed: Speed) -> List<Turn> {
   var all = List<Turn>(), start = opening_pause
-  for floss, part in plan.flosses {
+  for part in plan.flosses {
     for index, thread in part.threads {
       beat = 500ms / if all.is_empty() { min(speed, teaching_speed) } else { speed }
-      turn = Turn { floss, number: index + 1, thread, start, beat }
+      turn = Turn { part, number: index + 1, thread, start, beat }
       start = turn.whole().end()
       all.push(turn)
     }

@@ -6,7 +6,8 @@ test "one thing happens at a time, and only the first thread is slowed" {
   planned = plan.make(chart.parse("r = red\nu = blue\ng = green\nrg"), supplies, 3, :backslash)
     else panic("45 cm is long enough")
   [red, green] = turns(planned, 10) else panic("there are two threads")
-  expect (red.floss, red.number, green.floss, green.number) == (0, 1, 2, 1)
+  expect red.part.floss.name == "red" and green.part.floss.name == "green"
+  expect red.number == 1 and green.number == 1
 
   beats = [red.first_tail(), red.stitch(0), red.after_stitch(0), red.stitch(1), red.after_stitch(1)]
   expect beats.map(span => span.start.ms()) == [1000, 1250, 1500, 1750, 2000]
