@@ -19,6 +19,10 @@ pub fn squared_distance(from: Hole, to: Hole) -> Int {
 
 // This rounds up, so that a plan never counts on thread that isn't there.
 pub fn distance(from: Hole, to: Hole) -> Int {
+  spec exact_squared = squared_distance(from, to) * square_side * square_side
+  claim result >= 0 and result * result >= exact_squared
+  claim result == 0 or (result - 1) * (result - 1) < exact_squared
+
   squared = squared_distance(from, to) * square_side * square_side
   root = squared.isqrt()
   if root * root == squared { root } else { root + 1 }
@@ -48,4 +52,13 @@ pub fn Stitch.up(self) -> Hole {
 // The hole that the needle goes down through.
 pub fn Stitch.down(self) -> Hole {
   if @is_rightward { @right_end() } else { @left_end() }
+}
+
+// The needle goes between opposite corners of the stitch's square, and slants as the stitch says.
+pub proof fn stitch_is_a_diagonal(stitch: Stitch) {
+  spec up = stitch.up()
+  spec down = stitch.down()
+  claim min(up.x, down.x) == stitch.square.x and max(up.x, down.x) == stitch.square.x + 1
+  claim min(up.y, down.y) == stitch.square.y and max(up.y, down.y) == stitch.square.y + 1
+  claim (stitch.slant == :backslash) == ((up.x < down.x) == (up.y < down.y))
 }

@@ -17,12 +17,18 @@ pub data Supplies {
 
 // Returns what's left between a thread's tails, or none if that's too short for one cross.
 pub fn Supplies.usable_length(self) -> UsableLength? {
+  // That length of stitching and two tails fit in the thread as it's cut.
+  claim if result is some(length) { @millimeters_used(1, length) <= @thread.units }
+
   millimeters = @thread.units - 2 * @tail.units
   UsableLength.of(millimeters * 10 * @count * square_side / tenth_millimeters_per_inch)
 }
 
 // Converts a length on the grid, rounding up.
 pub fn Supplies.millimeters(self, length: Int) -> Int {
+  // In inches, that's result / 25.4 >= length / 1000 / count.
+  claim result * 10 * 1000 * @count >= length * 254
+
   (length * tenth_millimeters_per_inch).ceil_div(10 * @count * square_side)
 }
 

@@ -22,6 +22,65 @@ pub type Thread {
   pub readonly stitches: List<Stitch> = [],
   pub readonly used: Int = 0,
 }
+  // The needle never comes up through the hole that it just went down.
+  claim every i in 1..@stitches.size { @stitches[i].up() != @stitches[i - 1].down() }
+
+  // No jump is too long.
+  claim jumps_are_within(@stitches, @limits.jump * @limits.jump)
+
+  // The thread doesn't run out.
+  claim @used == length_of(@stitches) and @used <= @limits.length
+
+spec fn jumps_are_within(stitches: [Stitch], squared_limit: Int) -> Bool {
+  every i in 1..stitches.size {
+    squared_distance(stitches[i - 1].down(), stitches[i].up()) <= squared_limit
+  }
+}
+
+proof fn jumps_after_splice(stitches: [Stitch], at: Int, added: [Stitch], squared_limit: Int) {
+  require 0 <= at <= stitches.size, added.size > 0
+  require jumps_are_within(stitches, squared_limit), jumps_are_within(added, squared_limit)
+  require if at > 0 {
+    squared_distance(stitches[at - 1].down(), added[0].up()) <= squared_limit
+  }
+
+  require if at < stitches.size {
+    squared_distance(added[added.size - 1].down(), stitches[at].up()) <= squared_limit
+  }
+
+  claim jumps_are_within(stitches[..at] + added + stitches[at..], squared_limit)
+}
+
+// The thread that these stitches take on the front, through the cloth, and on the back.
+spec fn length_of(stitches: [Stitch]) -> Int {
+  if stitches.size == 0 { return 0 }
+  last = stitches.size - 1
+  length_of(stitches[..last]) + link_length(stitches[..last], stitches[last..]) + stitch_length
+}
+
+// The jump from one run of stitches to the next, if there are stitches in both.
+spec fn link_length(before: [Stitch], after: [Stitch]) -> Int {
+  if before.size == 0 or after.size == 0 { return 0 }
+  distance(before[before.size - 1].down(), after[0].up())
+}
+
+proof fn length_of_joined(before: [Stitch], after: [Stitch]) {
+  claim length_of(before + after)
+    == length_of(before) + link_length(before, after) + length_of(after)
+
+  if after.size > 0 { length_of_joined(before, after[..after.size - 1]) }
+}
+
+proof fn length_with_shortest_jumps(stitches: [Stitch]) {
+  require stitches.size > 0
+  require every i in 1..stitches.size {
+    squared_distance(stitches[i - 1].down(), stitches[i].up()) == 1
+  }
+
+  claim length_of(stitches) == stitches.size * (stitch_length + square_side) - square_side
+
+  if stitches.size > 1 { length_with_shortest_jumps(stitches[..stitches.size - 1]) }
+}
 
 pub fn Thread.new(limits: Limits) -> Thread { Thread { limits } }
 
@@ -66,8 +125,15 @@ pub fn Thread.room_for(self, at: Size, trip: Trip) -> Int {
 pub fn Thread.sew(edit self, at: Size, trip: Trip, crosses: Int) {
   require at <= @stitches.size
   require 1 <= crosses <= @room_for(at, trip)
+  claim @limits == old @limits
 
   joining = @joining_length(at, trip) else panic("there's no room for a trip that can't be joined")
   @used += joining + crosses * (cross_length + square_side) - square_side
-  @stitches.replace_range(at, at, trip.stitches(crosses))
+  added = trip.stitches(crosses)
+  proof jumps_after_splice(@stitches, at, added, @limits.jump * @limits.jump)
+  proof length_with_shortest_jumps(added)
+  proof length_of_joined(@stitches[..at], @stitches[at..])
+  proof length_of_joined(@stitches[..at], added)
+  proof length_of_joined(@stitches[..at] + added, @stitches[at..])
+  @stitches.replace_range(at, at, added)
 }

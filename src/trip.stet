@@ -1,6 +1,6 @@
 // A trip goes out along a row laying the bottom diagonals, and lays the top ones on its way back.
 // Each of its jumps is one side of a square, and they're upright unless an end is flipped.
-import ./grid { Slant, Square, SquareIndex, Stitch }
+import ./grid { Slant, Square, SquareIndex, Stitch, squared_distance }
 
 // Flipping the first or last stitch sews it in the other direction. So a trip can begin at either
 // end of its first cross's bottom diagonal, and finish at either end of that cross's top one.
@@ -29,6 +29,8 @@ pub fn Trip.last(self) -> Stitch {
 // Returns the stitches in the order that they're sewn, for a trip over this many crosses.
 pub fn Trip.stitches(self, crosses: Int) -> List<Stitch> {
   require crosses >= 1
+  claim result.size == 2 * crosses and result[0] == @first() and result[result.size - 1] == @last()
+  claim every i in 1..result.size { squared_distance(result[i - 1].down(), result[i].up()) == 1 }
 
   List.filled_by(2 * crosses, index => {
     if index == 0 { return @first() }
