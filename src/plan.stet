@@ -1,7 +1,8 @@
 // The route for a whole chart, which the thread count and the picture are both made from.
 import unicode
 import ./chart { Chart, Floss }
-import ./grid { Slant }
+import ./grid { Slant, Square }
+import ./layers { whole_cross }
 import ./route
 import ./supplies { Supplies }
 import ./thread { Jump, Limits, Thread }
@@ -10,8 +11,32 @@ pub data FlossPlan { floss: Floss, threads: List<Thread> }
 
 pub data Plan { title: Text, width: Int, height: Int, supplies: Supplies, flosses: List<FlossPlan> }
 
+// A color's threads lay two diagonals on each of its crosses, with `top` last, and none elsewhere.
+spec fn is_stitched_exactly(part: FlossPlan, top: Slant) -> Bool {
+  every square: Square {
+    route.layers_from(square, part.threads)
+      == if part.floss.crosses.has(square) { whole_cross(top) } else { [] }
+  }
+}
+
 // Returns none if the thread is too short to stitch one cross.
 pub fn make(chart: Chart, supplies: Supplies, jump: Jump, top: Slant) -> Plan? {
+  claim (result is none) == (supplies.usable_length() is none)
+  claim if result is some(plan) {
+    plan.flosses.size == chart.flosses.size and every i, part in plan.flosses {
+      identical(part.floss, chart.flosses[i]) and is_stitched_exactly(part, top)
+    }
+  }
+
+  // Every thread's own claims are about the limits that the stitcher gave.
+  claim if result is some(plan) {
+    every part in plan.flosses {
+      every thread in part.threads {
+        thread.limits.jump == jump and supplies.usable_length() == thread.limits.length
+      }
+    }
+  }
+
   limits = Limits { length: try supplies.usable_length(), jump }
   flosses = chart.flosses.map(floss => FlossPlan {
     floss,

@@ -2,6 +2,7 @@
 // reading order, and makes trips from row to row until it's used up or nothing is within a jump.
 // On the way, it turns aside for crosses that it would otherwise strand.
 import ./grid { Hole, Slant, Square, SquareIndex, Stitch, max_side, square_side }
+import ./layers { layers_on, whole_cross }
 import ./thread { Limits, Thread }
 import ./trip { Trip }
 
@@ -67,6 +68,8 @@ fn best_trip(
   unstitched: Set<Square>,
   top: Slant,
 ) -> Trip? {
+  claim if result is some(trip) { trip.top == top }
+
   var trips = List<Trip>()
   for start in starts {
     for is_rightward in [true, false] {
@@ -85,11 +88,41 @@ fn best_trip(
   trips.min_by(trip => (cost(thread, at, trip, unstitched), trip.start.y, trip.start.x))
 }
 
+// Whether the stitches gained a whole cross on each bare square that left the unstitched set, and
+// nothing on the squares that didn't leave it.
+spec fn is_progress(
+  before: [Stitch],
+  after: [Stitch],
+  was_unstitched: Set<Square>,
+  unstitched: Set<Square>,
+  top: Slant,
+) -> Bool {
+  every square: Square {
+    if was_unstitched.has(square) and not unstitched.has(square) {
+      layers_on(square, before).size > 0 or layers_on(square, after) == whole_cross(top)
+    } else {
+      unstitched.has(square) == was_unstitched.has(square)
+        and layers_on(square, after) == layers_on(square, before)
+    }
+  }
+}
+
 // Sews the trip as far as the row's unstitched crosses and the thread both last.
 fn sew_trip(edit thread: Thread, at: Size, trip: Trip, edit unstitched: Set<Square>) {
+  claim thread.limits == old thread.limits and not unstitched.has(trip.start)
+  claim is_progress(old thread.stitches, thread.stitches, old unstitched, unstitched, trip.top)
+
   room = thread.room_for(at, trip)
   var crosses = 0
   while crosses < room and trip.square_at(crosses) is some(square) and unstitched.has(square) {
+    invariant every other: Square {
+      if trip.covers(other, crosses) {
+        (old unstitched).has(other) and not unstitched.has(other)
+      } else {
+        unstitched.has(other) == (old unstitched).has(other)
+      }
+    }
+
     unstitched.swap_remove(square)
     crosses += 1
   }
@@ -112,6 +145,8 @@ fn reaches(thread: Thread, first: Int, last: Int) -> List<Int> {
 
 // Returns the trip to make after the thread's last stitch, or none if there isn't one.
 fn next_trip(thread: Thread, unstitched: Set<Square>, top: Slant) -> Trip? {
+  claim if result is some(trip) { trip.top == top }
+
   needle = (try thread.stitches.last()).down()
   for reach in reaches(thread, next_trip_reach, thread.limits.jump) {
     starts = squares_near(unstitched, needle, reach)
@@ -132,6 +167,9 @@ fn add_detours(
   edit unstitched: Set<Square>,
   top: Slant,
 ) {
+  claim thread.limits == old thread.limits
+  claim is_progress(old thread.stitches, thread.stitches, old unstitched, unstitched, top)
+
   var at = first + 1
   while at < thread.stitches.size {
     starts = squares_near(unstitched, thread.stitches[at - 1].down(), reach)
@@ -145,8 +183,13 @@ fn add_detours(
 }
 
 fn plan_thread(start: Square, edit unstitched: Set<Square>, limits: Limits, top: Slant) -> Thread {
+  claim result.limits == limits and not unstitched.has(start)
+  claim is_progress([], result.stitches, old unstitched, unstitched, top)
+
   var thread = Thread.new(limits), next: Trip? = Trip { start, top, is_rightward: true }
   while next is some(trip) {
+    invariant not unstitched.has(start) or (next is some(first) and first.start == start)
+
     end = thread.stitches.size
     sew_trip(edit thread, end, trip, edit unstitched)
 
@@ -166,10 +209,29 @@ fn plan_thread(start: Square, edit unstitched: Set<Square>, limits: Limits, top:
   thread
 }
 
+// The diagonals that these threads lay on a square, from the lowest up.
+pub spec fn layers_from(square: Square, threads: [Thread]) -> [Slant] {
+  last = threads.last() else return []
+  layers_from(square, threads[..threads.size - 1]) + layers_on(square, last.stitches)
+}
+
 // Returns the threads that stitch these crosses, in the order that they're used.
 pub fn threads_for(crosses: Set<Square>, limits: Limits, top: Slant) -> List<Thread> {
+  claim every thread in result { thread.limits == limits }
+  claim every square: Square {
+    layers_from(square, result) == if crosses.has(square) { whole_cross(top) } else { [] }
+  }
+
   var unstitched = copy crosses, threads = List<Thread>()
-  for start in crosses.keys().sorted_by(square => (square.y, square.x)) {
+  reading_order = crosses.keys().sorted_by(square => (square.y, square.x))
+  for index, start in reading_order {
+    invariant every square in reading_order[..index] { not unstitched.has(square) }
+    invariant every square in unstitched { crosses.has(square) }
+    invariant every square: Square {
+      layers_from(square, threads)
+        == if crosses.has(square) and not unstitched.has(square) { whole_cross(top) } else { [] }
+    }
+
     if unstitched.has(start) {
       threads.push(plan_thread(start, edit unstitched, limits, top))
     }

@@ -1,6 +1,7 @@
 // One length of thread and the stitches that it sews. It only takes a trip that keeps the rules, so
 // the router is free to propose anything.
-import ./grid { Stitch, distance, max_side, square_side, squared_distance }
+import ./grid { Square, Stitch, distance, max_side, square_side, squared_distance }
+import ./layers { layers_after_splice, layers_on, whole_cross }
 import ./trip { Trip }
 
 // A diagonal, rounded up, and a fifth of a square for each of its two passes through the cloth.
@@ -126,6 +127,13 @@ pub fn Thread.sew(edit self, at: Size, trip: Trip, crosses: Int) {
   require at <= @stitches.size
   require 1 <= crosses <= @room_for(at, trip)
   claim @limits == old @limits
+  claim every square: Square {
+    if not trip.covers(square, crosses) {
+      layers_on(square, @stitches) == layers_on(square, old @stitches)
+    } else if layers_on(square, old @stitches).size == 0 {
+      layers_on(square, @stitches) == whole_cross(trip.top)
+    }
+  }
 
   joining = @joining_length(at, trip) else panic("there's no room for a trip that can't be joined")
   @used += joining + crosses * (cross_length + square_side) - square_side
@@ -135,5 +143,19 @@ pub fn Thread.sew(edit self, at: Size, trip: Trip, crosses: Int) {
   proof length_of_joined(@stitches[..at], @stitches[at..])
   proof length_of_joined(@stitches[..at], added)
   proof length_of_joined(@stitches[..at] + added, @stitches[at..])
+  spec before = @stitches
+  spec after = before[..at] + added + before[at..]
+  prove every square: Square {
+    (if layers_on(square, added).size == 0 {
+      layers_on(square, after) == layers_on(square, before)
+    })
+      and (if layers_on(square, before).size == 0 {
+        layers_on(square, after) == layers_on(square, added)
+      })
+  } by {
+    layers_after_splice(square, before, at, added)
+  }
+
   @stitches.replace_range(at, at, added)
+  prove @stitches == after
 }

@@ -1,6 +1,7 @@
 // A trip goes out along a row laying the bottom diagonals, and lays the top ones on its way back.
 // Each of its jumps is one side of a square, and they're upright unless an end is flipped.
 import ./grid { Slant, Square, SquareIndex, Stitch, squared_distance }
+import ./layers { layers_on, whole_cross }
 
 // Flipping the first or last stitch sews it in the other direction. So a trip can begin at either
 // end of its first cross's bottom diagonal, and finish at either end of that cross's top one.
@@ -26,11 +27,50 @@ pub fn Trip.last(self) -> Stitch {
   Stitch { square: @start, slant: @top, is_rightward: @is_rightward == @flips_last }
 }
 
+pub spec fn Trip.steps_to(self, square: Square) -> Int {
+  if @is_rightward { square.x - @start.x } else { @start.x - square.x }
+}
+
+// Whether the square is one of the trip's first crosses.
+pub spec fn Trip.covers(self, square: Square, crosses: Int) -> Bool {
+  square.y == @start.y and 0 <= @steps_to(square) < crosses
+}
+
+spec fn Trip.is_out_and_back(self, stitches: [Stitch], crosses: Int) -> Bool {
+  stitches.size == 2 * crosses and every i, stitch in stitches {
+    stitch.square.y == @start.y
+      and @steps_to(stitch.square) == (if i < crosses { i } else { 2 * crosses - 1 - i })
+      and stitch.slant == (if i < crosses { @top.opposite } else { @top })
+  }
+}
+
+// What's on a square after the first `done` stitches of a trip.
+proof fn layers_partway(trip: Trip, stitches: [Stitch], crosses: Int, square: Square, done: Int) {
+  require trip.is_out_and_back(stitches, crosses), 0 <= done <= stitches.size
+
+  spec steps = trip.steps_to(square)
+  claim layers_on(square, stitches[..done])
+    == if not trip.covers(square, crosses) or done <= steps {
+      []
+    } else if done < 2 * crosses - steps {
+      [trip.top.opposite]
+    } else {
+      whole_cross(trip.top)
+    }
+
+  if done > 0 { layers_partway(trip, stitches, crosses, square, done - 1) }
+}
+
 // Returns the stitches in the order that they're sewn, for a trip over this many crosses.
 pub fn Trip.stitches(self, crosses: Int) -> List<Stitch> {
   require crosses >= 1
   claim result.size == 2 * crosses and result[0] == @first() and result[result.size - 1] == @last()
   claim every i in 1..result.size { squared_distance(result[i - 1].down(), result[i].up()) == 1 }
+  claim every square: Square {
+    layers_on(square, result) == if @covers(square, crosses) { whole_cross(@top) } else { [] }
+  } by {
+    layers_partway(self, result, crosses, square, result.size)
+  }
 
   List.filled_by(2 * crosses, index => {
     if index == 0 { return @first() }
