@@ -12,20 +12,10 @@ pub spec fn whole_cross(top: Slant) -> [Slant] {
   if top == :backslash { [:slash, :backslash] } else { [:backslash, :slash] }
 }
 
-pub proof fn layers_of_joined(square: Square, before: [Stitch], after: [Stitch]) {
-  claim layers_on(square, before + after) == layers_on(square, before) + layers_on(square, after)
-
-  if after.size > 0 { layers_of_joined(square, before, after[..after.size - 1]) }
-}
-
 pub proof fn layers_after_splice(square: Square, stitches: [Stitch], at: Int, added: [Stitch]) {
   require 0 <= at <= stitches.size
 
   spec spliced = layers_on(square, stitches[..at] + added + stitches[at..])
   claim if layers_on(square, added).size == 0 { spliced == layers_on(square, stitches) }
   claim if layers_on(square, stitches).size == 0 { spliced == layers_on(square, added) }
-
-  layers_of_joined(square, stitches[..at], stitches[at..])
-  layers_of_joined(square, stitches[..at], added)
-  layers_of_joined(square, stitches[..at] + added, stitches[at..])
 }

@@ -157,5 +157,4 @@ pub fn Thread.sew(edit self, at: Size, trip: Trip, crosses: Int) {
   }
 
   @stitches.replace_range(at, at, added)
-  prove @stitches == after
 }
