@@ -14,3 +14,14 @@
 4. No thread runs out: there's always enough left to fasten it off.
 5. No jump behind the cloth is longer than I allowed.
 6. The picture and the thread count both show the route that was planned, on the front and the back.
+
+## Other rules
+- Colors are stitched in the key's order, and each is finished before the next begins. A color that
+  the grid doesn't use is listed with no threads.
+- A thread finishes every cross that it starts. One too short for a cross and two tails is refused.
+- The rule about holes is for one thread. A new thread may come up where the last one went down.
+- A jump may pass behind blank squares. Running a thread under other stitches isn't planned for.
+- What's left of an ended thread isn't used again, so "To cut" is more than "Used".
+- A chart with no crosses is refused, and so is saving the SVG over the chart.
+- The same chart and options always give the same route.
+- The upper bounds in `--help`, and a million squares on a side, only keep the arithmetic exact.

@@ -1,3 +1,67 @@
 # Cross-Stitch Needle Route
 
-Plans the needle's route through a cross-stitch chart. charts/fox.txt is a sample chart.
+Plans the needle's route through a cross-stitch chart, saves an animated SVG of the front and the
+back, and prints how many threads to cut of each color. The needle goes out along a row laying the
+bottom diagonals, crosses them on the way back, and turns aside for crosses that it would strand.
+
+    stet build
+    tmp/main charts/fox.txt tmp/fox.svg --thread 45 --jump 3
+
+```text
+Color       Crosses  Threads   To cut    Used
+Fox orange      293       11   4.95 m  3.98 m
+Rust             71        5   2.25 m  1.18 m
+Snow            116        6   2.70 m  1.69 m
+Bark             46        7   3.15 m  1.05 m
+Moss             36        1   0.45 m  0.45 m
+Gold              6        2   0.90 m  0.22 m
+Total           568       32  14.40 m  8.54 m
+```
+
+Open the SVG in a browser. It's 16:9 and plays once, ready for a screen recorder. A viewer that
+doesn't animate shows the finished piece. Each cross adds about 1 KB, or up to 3 KB if it needs its
+own thread, so charts of many thousands of crosses play slowly.
+
+| Option | Default | Meaning |
+|-|-|-|
+| `--thread CM` | 45 | The length that each thread is cut to |
+| `--jump SQUARES` | 3 | The longest jump behind the cloth, in a straight line from hole to hole |
+| `--tail CM` | 4 | What's kept at each end of a thread, for fastening |
+| `--count N` | 14 | The cloth's squares to the inch |
+| `--top NAME` | backslash | How the top diagonal slants: `backslash` or `slash` |
+| `--speed N` | 8 | Diagonals a second. The first thread goes at 2 or less, to show the method |
+
+It exits with 1 for a mistake in the chart, 2 for a bad option or a chart that can't be read, and 3
+if it can't write.
+
+## Charts
+
+A chart is a text file with an optional title, a key, and rows of equal width. A line of the key has
+a one-character symbol, ` = `, a CSS color and an optional name. A `.` is a blank square.
+
+```text
+title: Berry
+
+r = #c0263a Berry red
+g = seagreen
+
+.gg
+rr.
+rr.
+```
+
+## What's proved and what's tested
+
+Proved of every route that's planned, for any chart and options:
+- Each cross of a color gets exactly two diagonals in that color, with the chosen slant on top. No
+  other square gets a stitch of it.
+- The needle never comes up through the hole that the same thread just went down.
+- No jump is longer than `--jump`.
+- A thread's stitches, jumps and two tails fit in `--thread`. That takes the thread to lie straight,
+  and to use a fifth of a square each time that it passes through the cloth.
+
+Only tested:
+- Reading the chart and the options.
+- That planning always finishes without a crash, and that routes are neat and thrifty.
+- That the SVG and the thread count show the planned route. test/replay.py reads the SVG back and
+  checks the rules above on it.
