@@ -125,7 +125,8 @@ pub fn Thread.room_for(self, at: Size, trip: Trip) -> Int {
 // Sews the first crosses of the trip just before stitch `at`.
 pub fn Thread.sew(edit self, at: Size, trip: Trip, crosses: Int) {
   require at <= @stitches.size
-  require 1 <= crosses <= @room_for(at, trip)
+  require crosses >= 1
+  proved require crosses <= @room_for(at, trip)
   claim @limits == old @limits
   claim every square: Square {
     if not trip.covers(square, crosses) {
