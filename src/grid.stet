@@ -14,6 +14,11 @@ pub data Hole { x: HoleIndex, y: HoleIndex }
 pub const square_side = 1000
 
 pub fn squared_distance(from: Hole, to: Hole) -> Int {
+  // The claims about jumps and lengths measure by this function, as the code does.
+  spec across = from.x - to.x
+  spec down = from.y - to.y
+  claim result == across * across + down * down
+
   (to.x - from.x) * (to.x - from.x) + (to.y - from.y) * (to.y - from.y)
 }
 

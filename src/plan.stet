@@ -21,7 +21,7 @@ spec fn is_stitched_exactly(part: FlossPlan, top: Slant) -> Bool {
 
 // Returns none if the thread is too short to stitch one cross.
 pub fn make(chart: Chart, supplies: Supplies, jump: Jump, top: Slant) -> Plan? {
-  claim (result is none) == (supplies.usable_length() is none)
+  claim (result is not none) == supplies.fits_a_cross()
   claim if result is some(plan) {
     plan.flosses.size == chart.flosses.size and every i, part in plan.flosses {
       identical(part.floss, chart.flosses[i]) and is_stitched_exactly(part, top)

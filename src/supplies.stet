@@ -15,10 +15,22 @@ pub data Supplies {
   count: ClothCount,    // squares to the inch
 }
 
+// Whether this length of stitching and two tails fit in a thread as it's cut. With the thread and
+// the tail in millimeters, that's length / 1000 / count <= (thread - 2 * tail) / 25.4 in inches.
+pub spec fn Supplies.fits(self, length: Int) -> Bool {
+  length * 254 <= (@thread.units - 2 * @tail.units) * 10 * 1000 * @count
+}
+
+// A cross is two diagonals, four passes through the cloth, and a jump of one square.
+pub spec fn Supplies.fits_a_cross(self) -> Bool { @fits(2 * 1415 + 4 * 200 + 1000) }
+
 // Returns what's left between a thread's tails, or none if that's too short for one cross.
 pub fn Supplies.usable_length(self) -> UsableLength? {
-  // That length of stitching and two tails fit in the thread as it's cut.
+  claim (result is not none) == @fits_a_cross()
+
+  // That length of stitching and two tails fit in the thread as it's cut, and no more would.
   claim if result is some(length) { @millimeters_used(1, length) <= @thread.units }
+  claim if result is some(length) { @fits(length) and not @fits(length + 1) }
 
   millimeters = @thread.units - 2 * @tail.units
   UsableLength.of(millimeters * 10 * @count * square_side / tenth_millimeters_per_inch)
@@ -28,6 +40,7 @@ pub fn Supplies.usable_length(self) -> UsableLength? {
 pub fn Supplies.millimeters(self, length: Int) -> Int {
   // In inches, that's result / 25.4 >= length / 1000 / count.
   claim result * 10 * 1000 * @count >= length * 254
+  claim (result - 1) * 10 * 1000 * @count < length * 254
 
   (length * tenth_millimeters_per_inch).ceil_div(10 * @count * square_side)
 }
@@ -40,5 +53,6 @@ pub fn Supplies.millimeters_used(self, threads: Size, stitched_length: Int) -> I
 // Ten inches of 14-count cloth are 140 squares.
 expect Supplies { thread: 33.4, tail: 4, count: 14 }.usable_length() == 140_000
 expect Supplies { thread: 33.4, tail: 4, count: 14 }.millimeters_used(2, 140_000) == 254 + 160
+expect Supplies { thread: 8.9, tail: 4, count: 14 }.usable_length() == 4960
 expect Supplies { thread: 8.8, tail: 4, count: 14 }.usable_length() is none
 expect Supplies { thread: 5, tail: 4, count: 14 }.usable_length() is none

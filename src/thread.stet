@@ -7,6 +7,10 @@ import ./trip { Trip }
 // A diagonal, rounded up, and a fifth of a square for each of its two passes through the cloth.
 pub const stitch_length = 1415 + 2 * 200
 
+pub proof fn stitch_length_is_enough(stitch: Stitch) {
+  claim stitch_length == distance(stitch.up(), stitch.down()) + 2 * square_side / 5
+}
+
 // The least that a cross can take: two stitches and the jump between them.
 const cross_length = 2 * stitch_length + square_side
 
