@@ -12,6 +12,13 @@ pub spec fn whole_cross(top: Slant) -> [Slant] {
   if top == :backslash { [:slash, :backslash] } else { [:backslash, :slash] }
 }
 
+// Whether there's a stitch, and each square that has one has a whole cross.
+pub spec fn are_whole_crosses(stitches: [Stitch], top: Slant) -> Bool {
+  stitches.size > 0 and every square: Square {
+    layers_on(square, stitches).size == 0 or layers_on(square, stitches) == whole_cross(top)
+  }
+}
+
 pub proof fn layers_after_splice(square: Square, stitches: [Stitch], at: Int, added: [Stitch]) {
   require 0 <= at <= stitches.size
 

@@ -2,7 +2,7 @@
 import unicode
 import ./chart { Chart, Floss }
 import ./grid { Slant, Square }
-import ./layers { whole_cross }
+import ./layers { are_whole_crosses, whole_cross }
 import ./route
 import ./supplies { Supplies }
 import ./thread { Jump, Limits, Thread }
@@ -25,6 +25,13 @@ pub fn make(chart: Chart, supplies: Supplies, jump: Jump, top: Slant) -> Plan? {
   claim if result is some(plan) {
     plan.flosses.size == chart.flosses.size and every i, part in plan.flosses {
       identical(part.floss, chart.flosses[i]) and is_stitched_exactly(part, top)
+    }
+  }
+
+  // No thread is cut for nothing, and none leaves a cross for another to finish.
+  claim if result is some(plan) {
+    every part in plan.flosses {
+      every thread in part.threads { are_whole_crosses(thread.stitches, top) }
     }
   }
 

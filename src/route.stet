@@ -2,7 +2,7 @@
 // reading order, and makes trips from row to row until it's used up or nothing is within a jump.
 // On the way, it turns aside for crosses that it would otherwise strand.
 import ./grid { Hole, Slant, Square, SquareIndex, Stitch, max_side, square_side }
-import ./layers { layers_on, whole_cross }
+import ./layers { are_whole_crosses, layers_on, whole_cross }
 import ./thread { Limits, Thread }
 import ./trip { Trip }
 
@@ -185,6 +185,7 @@ fn add_detours(
 fn plan_thread(start: Square, edit unstitched: Set<Square>, limits: Limits, top: Slant) -> Thread {
   claim result.limits == limits and not unstitched.has(start)
   claim is_progress([], result.stitches, old unstitched, unstitched, top)
+  claim if (old unstitched).has(start) { are_whole_crosses(result.stitches, top) }
 
   var thread = Thread.new(limits), next: Trip? = Trip { start, top, is_rightward: true }
   while next is some(trip) {
@@ -218,6 +219,7 @@ pub spec fn layers_from(square: Square, threads: [Thread]) -> [Slant] {
 // Returns the threads that stitch these crosses, in the order that they're used.
 pub fn threads_for(crosses: Set<Square>, limits: Limits, top: Slant) -> List<Thread> {
   claim every thread in result { thread.limits == limits }
+  claim every thread in result { are_whole_crosses(thread.stitches, top) }
   claim every square: Square {
     layers_from(square, result) == if crosses.has(square) { whole_cross(top) } else { [] }
   }
