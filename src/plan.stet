@@ -21,6 +21,8 @@ spec fn is_stitched_exactly(part: FlossPlan, top: Slant) -> Bool {
 
 // Returns none if the thread is too short to stitch one cross.
 pub fn make(chart: Chart, supplies: Supplies, jump: Jump, top: Slant) -> Plan? {
+  claim never panics
+  claim terminates
   claim (result is not none) == supplies.fits_a_cross()
   claim if result is some(plan) {
     plan.flosses.size == chart.flosses.size and every i, part in plan.flosses {

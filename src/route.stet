@@ -13,8 +13,13 @@ const split_penalty = 1500    // Starting inside a row leaves the rest of it for
 const next_trip_reach = 3  // The next trip is the best of those this near, if there are any.
 const stray_reach = 2  // Going farther for stray crosses saved hardly any threads on sample charts.
 
+// How many columns and rows to search around a hole. It's never more than the longest jump.
+type Reach = Int where 0 <= it <= 2 * max_side
+
 // Returns the unstitched squares that have a corner within `reach` columns and rows of the hole.
-fn squares_near(unstitched: Set<Square>, hole: Hole, reach: Int) -> List<Square> {
+fn squares_near(unstitched: Set<Square>, hole: Hole, reach: Reach) -> List<Square> {
+  claim every square in result { unstitched.has(square) }
+
   left = max(hole.x - reach - 1, 0)
   right = min(hole.x + reach, max_side - 1)
   top = max(hole.y - reach - 1, 0)
@@ -45,6 +50,8 @@ fn columns_crossed(from: Stitch, to: Stitch) -> Int { (from.down().x - to.up().x
 
 // What it would cost to sew the trip before stitch `at`, in thread and in neatness.
 fn cost(thread: Thread, at: Size, trip: Trip, unstitched: Set<Square>) -> Int {
+  proved require can_sew(thread, at, trip)
+
   joining = thread.joining_length(at, trip) else panic("a trip with room can be joined")
 
   var columns = Int(trip.flips_first) + Int(trip.flips_last)
@@ -60,6 +67,11 @@ fn cost(thread: Thread, at: Size, trip: Trip, unstitched: Set<Square>) -> Int {
   joining + sideways_penalty * columns + split_penalty * (Int(splits_row) + Int(heads_away))
 }
 
+// Whether the thread could sew at least the trip's first cross before stitch `at`.
+spec fn can_sew(thread: Thread, at: Int, trip: Trip) -> Bool {
+  0 <= at <= thread.stitches.size and thread.room_for(at, trip) > 0
+}
+
 // Returns the neatest trip from one of the squares that the thread could sew before stitch `at`.
 fn best_trip(
   thread: Thread,
@@ -68,7 +80,10 @@ fn best_trip(
   unstitched: Set<Square>,
   top: Slant,
 ) -> Trip? {
-  claim if result is some(trip) { trip.top == top }
+  require at <= thread.stitches.size
+  claim if result is some(trip) {
+    trip.top == top and starts.has(trip.start) and can_sew(thread, at, trip)
+  }
 
   var trips = List<Trip>()
   for start in starts {
@@ -109,7 +124,9 @@ spec fn is_progress(
 
 // Sews the trip as far as the row's unstitched crosses and the thread both last.
 fn sew_trip(edit thread: Thread, at: Size, trip: Trip, edit unstitched: Set<Square>) {
+  proved require unstitched.has(trip.start), can_sew(thread, at, trip)
   claim thread.limits == old thread.limits and not unstitched.has(trip.start)
+  claim unstitched.size < old unstitched.size
   claim is_progress(old thread.stitches, thread.stitches, old unstitched, unstitched, trip.top)
 
   room = thread.room_for(at, trip)
@@ -132,9 +149,9 @@ fn sew_trip(edit thread: Thread, at: Size, trip: Trip, edit unstitched: Set<Squa
 
 // Returns the distances to search, doubling from `first` to `last` or as far as the thread can
 // jump.
-fn reaches(thread: Thread, first: Int, last: Int) -> List<Int> {
+fn reaches(thread: Thread, first: Reach, last: Reach) -> List<Reach> {
   farthest = min(last, min(thread.limits.jump, thread.left() / square_side))
-  var all: List<Int> = [], reach = first
+  var all: List<Reach> = [], reach: Int = first
   while reach < farthest {
     all.push(reach)
     reach = max(2 * reach, 1)
@@ -145,7 +162,9 @@ fn reaches(thread: Thread, first: Int, last: Int) -> List<Int> {
 
 // Returns the trip to make after the thread's last stitch, or none if there isn't one.
 fn next_trip(thread: Thread, unstitched: Set<Square>, top: Slant) -> Trip? {
-  claim if result is some(trip) { trip.top == top }
+  claim if result is some(trip) {
+    trip.top == top and unstitched.has(trip.start) and can_sew(thread, thread.stitches.size, trip)
+  }
 
   needle = (try thread.stitches.last()).down()
   for reach in reaches(thread, next_trip_reach, thread.limits.jump) {
@@ -162,16 +181,18 @@ fn next_trip(thread: Thread, unstitched: Set<Square>, top: Slant) -> Trip? {
 fn add_detours(
   edit thread: Thread,
   first: Size,
-  reach: Int,
+  reach: Reach,
   last_row: Int,
   edit unstitched: Set<Square>,
   top: Slant,
 ) {
-  claim thread.limits == old thread.limits
+  claim thread.limits == old thread.limits and unstitched.size <= old unstitched.size
   claim is_progress(old thread.stitches, thread.stitches, old unstitched, unstitched, top)
 
   var at = first + 1
   while at < thread.stitches.size {
+    decreases (unstitched.size, thread.stitches.size - at)
+
     starts = squares_near(unstitched, thread.stitches[at - 1].down(), reach)
       .filter(square => square.y <= last_row)
     if best_trip(thread, at, starts, unstitched, top) is some(trip) {
@@ -183,13 +204,19 @@ fn add_detours(
 }
 
 fn plan_thread(start: Square, edit unstitched: Set<Square>, limits: Limits, top: Slant) -> Thread {
+  proved require unstitched.has(start)
   claim result.limits == limits and not unstitched.has(start)
   claim is_progress([], result.stitches, old unstitched, unstitched, top)
-  claim if (old unstitched).has(start) { are_whole_crosses(result.stitches, top) }
+  claim are_whole_crosses(result.stitches, top)
 
   var thread = Thread.new(limits), next: Trip? = Trip { start, top, is_rightward: true }
   while next is some(trip) {
     invariant not unstitched.has(start) or (next is some(first) and first.start == start)
+    invariant if next is some(ahead) {
+      unstitched.has(ahead.start) and can_sew(thread, thread.stitches.size, ahead)
+    }
+
+    decreases unstitched.size
 
     end = thread.stitches.size
     sew_trip(edit thread, end, trip, edit unstitched)

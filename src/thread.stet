@@ -58,6 +58,8 @@ proof fn jumps_after_splice(stitches: [Stitch], at: Int, added: [Stitch], square
 
 // The thread that these stitches take on the front, through the cloth, and on the back.
 spec fn length_of(stitches: [Stitch]) -> Int {
+  claim result >= 0
+
   if stitches.size == 0 { return 0 }
   last = stitches.size - 1
   length_of(stitches[..last]) + link_length(stitches[..last], stitches[last..]) + stitch_length
@@ -130,7 +132,7 @@ pub fn Thread.room_for(self, at: Size, trip: Trip) -> Int {
 pub fn Thread.sew(edit self, at: Size, trip: Trip, crosses: Int) {
   require at <= @stitches.size
   require crosses >= 1
-  proved require crosses <= @room_for(at, trip)
+  proved require crosses <= @room_for(at, trip), trip.stays_on_grid(crosses)
   claim @limits == old @limits
   claim every square: Square {
     if not trip.covers(square, crosses) {

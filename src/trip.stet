@@ -1,6 +1,6 @@
 // A trip goes out along a row laying the bottom diagonals, and lays the top ones on its way back.
 // Each of its jumps is one side of a square, and they're upright unless an end is flipped.
-import ./grid { Slant, Square, SquareIndex, Stitch, squared_distance }
+import ./grid { Slant, Square, SquareIndex, Stitch, max_side, squared_distance }
 import ./layers { layers_on, whole_cross }
 
 // Flipping the first or last stitch sews it in the other direction. So a trip can begin at either
@@ -36,6 +36,10 @@ pub spec fn Trip.covers(self, square: Square, crosses: Int) -> Bool {
   square.y == @start.y and 0 <= @steps_to(square) < crosses
 }
 
+pub spec fn Trip.stays_on_grid(self, crosses: Int) -> Bool {
+  crosses <= if @is_rightward { max_side - @start.x } else { @start.x + 1 }
+}
+
 spec fn Trip.is_out_and_back(self, stitches: [Stitch], crosses: Int) -> Bool {
   stitches.size == 2 * crosses and every i, stitch in stitches {
     stitch.square.y == @start.y
@@ -64,6 +68,7 @@ proof fn layers_partway(trip: Trip, stitches: [Stitch], crosses: Int, square: Sq
 // Returns the stitches in the order that they're sewn, for a trip over this many crosses.
 pub fn Trip.stitches(self, crosses: Int) -> List<Stitch> {
   require crosses >= 1
+  proved require @stays_on_grid(crosses)
   claim result.size == 2 * crosses and result[0] == @first() and result[result.size - 1] == @last()
   claim every i in 1..result.size { squared_distance(result[i - 1].down(), result[i].up()) == 1 }
   claim every square: Square {
