@@ -5,11 +5,24 @@ import ./grid { Slant, Square }
 import ./layers { are_whole_crosses, whole_cross }
 import ./route
 import ./supplies { Supplies }
-import ./thread { Jump, Limits, Thread }
+import ./thread { Jump, Limits, Thread, length_of }
 
 pub data FlossPlan { floss: Floss, threads: List<Thread> }
 
-pub data Plan { title: Text, width: Int, height: Int, supplies: Supplies, flosses: List<FlossPlan> }
+pub type Plan {
+  pub readonly title: Text,
+  pub readonly width: Int,
+  pub readonly height: Int,
+  pub readonly supplies: Supplies,
+  pub readonly flosses: List<FlossPlan>,
+}
+  claim no_thread_runs_out(@flosses, @supplies)
+
+spec fn no_thread_runs_out(flosses: [FlossPlan], supplies: Supplies) -> Bool {
+  every part in flosses {
+    every thread in part.threads { supplies.fits(length_of(thread.stitches)) }
+  }
+}
 
 // A color's threads lay two diagonals on each of its crosses, with `top` last, and none elsewhere.
 spec fn is_stitched_exactly(part: FlossPlan, top: Slant) -> Bool {
@@ -24,6 +37,10 @@ pub fn make(chart: Chart, supplies: Supplies, jump: Jump, top: Slant) -> Plan? {
   claim never panics
   claim terminates
   claim (result is not none) == supplies.fits_a_cross()
+  claim if result is some(plan) {
+    plan.supplies == supplies and plan.width == chart.width and plan.height == chart.height
+  }
+
   claim if result is some(plan) {
     plan.flosses.size == chart.flosses.size and every i, part in plan.flosses {
       identical(part.floss, chart.flosses[i]) and is_stitched_exactly(part, top)
@@ -57,24 +74,77 @@ pub fn make(chart: Chart, supplies: Supplies, jump: Jump, top: Slant) -> Plan? {
 
 type Meters = Decimal(2)
 
-// Rounds up to a centimeter.
-fn meters(millimeters: Int) -> Text { "{Meters.units(millimeters.ceil_div(10))} m" }
+// The numbers in one row of the thread count.
+data Tally { crosses: Int, threads: Int, to_cut: Meters, used: Meters }
 
-fn Plan.count_row(self, name: Str, flosses: [FlossPlan]) -> List<Text> {
-  crosses = flosses.sum(part => part.floss.crosses.size)
+// Rounds up to a centimeter.
+fn meters(millimeters: Int) -> Meters { Meters.units(millimeters.ceil_div(10)) }
+
+spec fn length_stitched(threads: [Thread]) -> Int {
+  threads.sum(thread => length_of(thread.stitches))
+}
+
+proof fn threads_add_up(threads: [Thread], supplies: Supplies) {
+  require every thread in threads { supplies.fits(length_of(thread.stitches)) }
+
+  spec between_tails = supplies.thread.units - 2 * supplies.tail.units
+  claim threads.sum(thread => thread.used) == length_stitched(threads)
+  claim supplies.is_enough(threads.size * between_tails, length_stitched(threads))
+
+  if threads.size > 0 { threads_add_up(threads[..threads.size - 1], supplies) }
+}
+
+proof fn flosses_add_up(flosses: [FlossPlan], supplies: Supplies) {
+  require no_thread_runs_out(flosses, supplies)
+
+  spec between_tails = supplies.thread.units - 2 * supplies.tail.units
+  spec stitched = flosses.sum(part => length_stitched(part.threads))
+  claim flosses.sum(part => part.threads.sum(thread => thread.used)) == stitched
+  claim supplies.is_enough(flosses.sum(part => part.threads.size) * between_tails, stitched)
+
+  if flosses.last() is some(last) {
+    flosses_add_up(flosses[..flosses.size - 1], supplies)
+    threads_add_up(last.threads, supplies)
+  }
+}
+
+fn tally(flosses: [FlossPlan], supplies: Supplies) -> Tally {
+  proved require no_thread_runs_out(flosses, supplies)
+  claim result.crosses == flosses.sum(part => part.floss.crosses.size)
+  claim result.threads == flosses.sum(part => part.threads.size)
+
+  // Each length is the least number of centimeters that's enough.
+  spec stitched = flosses.sum(part => length_stitched(part.threads))
+  spec used_between_tails = 10 * result.used.units - 2 * supplies.tail.units * result.threads
+  claim 0 <= 10 * result.to_cut.units - result.threads * supplies.thread.units < 10
+  claim supplies.is_enough(used_between_tails, stitched)
+    and not supplies.is_enough(used_between_tails - 10, stitched)
+
+  // A kit that's packed by "To cut" is never short.
+  claim result.used <= result.to_cut
+
+  proof flosses_add_up(flosses, supplies)
   threads = flosses.sum(part => part.threads.size)
   stitched_length = flosses.sum(part => part.threads.sum(thread => thread.used))
-  used = @supplies.millimeters_used(threads, stitched_length)
-  [name, "{crosses}", "{threads}", meters(threads * @supplies.thread.units), meters(used)]
+  Tally {
+    crosses: flosses.sum(part => part.floss.crosses.size),
+    threads,
+    to_cut: meters(threads * supplies.thread.units),
+    used: meters(supplies.millimeters_used(threads, stitched_length)),
+  }
+}
+
+fn Tally.row(self, name: Str) -> List<Text> {
+  [name, "{@crosses}", "{@threads}", "{@to_cut} m", "{@used} m"]
 }
 
 // Returns a table of how many threads to cut of each color.
 pub fn Plan.thread_count(self) -> Text {
   var rows: List<List<Text>> = [["Color", "Crosses", "Threads", "To cut", "Used"]]
   for index, part in @flosses {
-    rows.push(@count_row(part.floss.name, @flosses[index..index + 1]))
+    rows.push(tally(@flosses[index..index + 1], @supplies).row(part.floss.name))
   }
 
-  rows.push(@count_row("Total", @flosses))
+  rows.push(tally(@flosses, @supplies).row("Total"))
   unicode.format_table(rows, [:left, :right, :right, :right, :right])
 }

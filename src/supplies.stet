@@ -15,10 +15,15 @@ pub data Supplies {
   count: ClothCount,    // squares to the inch
 }
 
-// Whether this length of stitching and two tails fit in a thread as it's cut. With the thread and
-// the tail in millimeters, that's length / 1000 / count <= (thread - 2 * tail) / 25.4 in inches.
+// Whether these millimeters of floss are enough for a length on the grid. In inches, that's
+// millimeters / 25.4 >= length / 1000 / count.
+pub spec fn Supplies.is_enough(self, millimeters: Int, length: Int) -> Bool {
+  millimeters * 10 * 1000 * @count >= length * 254
+}
+
+// Whether this length of stitching and two tails fit in a thread as it's cut.
 pub spec fn Supplies.fits(self, length: Int) -> Bool {
-  length * 254 <= (@thread.units - 2 * @tail.units) * 10 * 1000 * @count
+  @is_enough(@thread.units - 2 * @tail.units, length)
 }
 
 // A cross is two diagonals, four passes through the cloth, and a jump of one square.
@@ -38,9 +43,7 @@ pub fn Supplies.usable_length(self) -> UsableLength? {
 
 // Converts a length on the grid, rounding up.
 pub fn Supplies.millimeters(self, length: Int) -> Int {
-  // In inches, that's result / 25.4 >= length / 1000 / count.
-  claim result * 10 * 1000 * @count >= length * 254
-  claim (result - 1) * 10 * 1000 * @count < length * 254
+  claim @is_enough(result, length) and not @is_enough(result - 1, length)
 
   (length * tenth_millimeters_per_inch).ceil_div(10 * @count * square_side)
 }

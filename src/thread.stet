@@ -57,7 +57,7 @@ proof fn jumps_after_splice(stitches: [Stitch], at: Int, added: [Stitch], square
 }
 
 // The thread that these stitches take on the front, through the cloth, and on the back.
-spec fn length_of(stitches: [Stitch]) -> Int {
+pub spec fn length_of(stitches: [Stitch]) -> Int {
   claim result >= 0
 
   if stitches.size == 0 { return 0 }
