@@ -2,10 +2,10 @@
 // the thread in the needle below.
 import markup
 import ./cloth { Side, paint, panel_height, panel_width }
+import ./gauge
 import ./plan { FlossPlan, Plan }
 import ./smil
 import ./supplies { Supplies }
-import ./thread { jump_length, stitch_length }
 import ./timeline { Span, Speed, Turn }
 
 const panels_top = 140
@@ -53,26 +53,10 @@ fn key(plan: Plan) -> Html {
     """
 }
 
-// Returns how many millimeters of the thread are free at the start, and after each beat.
-fn millimeters_left(turn: Turn, supplies: Supplies) -> List<Int> {
-  (whole, tail) = (supplies.thread.units, supplies.tail.units)
-  var left: List<Int> = [whole, whole - tail], stitched = 0
-  for index, stitch in turn.thread.stitches {
-    stitched += stitch_length
-    left.push(whole - tail - supplies.millimeters(stitched))
-    if turn.thread.stitches.get(index + 1) is some(next) {
-      stitched += jump_length(stitch, next)
-      left.push(whole - tail - supplies.millimeters(stitched))
-    }
-  }
-
-  left + [whole - 2 * tail - supplies.millimeters(stitched)]
-}
-
 // Names the thread that's in the needle, and shows it getting shorter.
 fn status(turn: Turn, supplies: Supplies) -> Html {
   caption = "{turn.part.floss.name}, thread {turn.number} of {turn.part.threads.size}"
-  widths = millimeters_left(turn, supplies)
+  widths = gauge.millimeters_left(turn.thread, supplies)
     .map(left => F64(gauge_width * left) / F64(supplies.thread.units))
   fastening = Span { start: turn.sewing().end(), length: turn.whole().end() - turn.sewing().end() }
   """
