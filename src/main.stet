@@ -38,6 +38,30 @@ fn report_error(exit_code: u8, message: Str) -> u8 {
 }
 
 fn main() -> u8 {
+  // The route is planned and drawn with the options just as they were given.
+  claim before plan.make(_, given, jump, top) {
+    any cli.read<Options>(_, _, _, _, _) returned asked {
+      given == Supplies { thread: asked.thread, tail: asked.tail, count: asked.count }
+        and jump == asked.jump
+        and top == asked.top
+    }
+  }
+
+  claim before picture.svg(_, speed) {
+    any cli.read<Options>(_, _, _, _, _) returned asked { speed == asked.speed }
+  }
+
+  // There's only one plan, so the picture and the thread count show the same one.
+  claim plan.make.calls.size <= 1
+
+  // Nothing is saved over the chart.
+  claim never uses files except [files.read, io.save_or_print]
+  claim before io.save_or_print(out, _) {
+    any io.read_text(source, _) returned _ {
+      out is some(target) and io.is_same_file(source, target) returned false
+    }
+  }
+
   options = cli.read<Options>("needle") catch e { return cli.report(e) }
   text = io.read_text(options.chart.path()) catch e { return report_error(2, "{e}") }
   is_overwrite = io.is_same_file(options.chart.path(), options.out.path()) catch e {

@@ -6,3 +6,23 @@ printf 'r = red Berry\nrrr\n' > berry.txt
 "$PROGRAM" berry.txt berry.svg > counts
 grep -q '^Berry  *3  *1 ' counts
 grep -q '</svg>' berry.svg
+
+exits_with() {
+  expected=$1
+  shift
+  code=0
+  "$PROGRAM" "$@" 2> errors || code=$?
+  [ "$code" = "$expected" ] || { echo "$*: exit code $code, expected $expected" >&2; exit 1; }
+}
+
+# The chart isn't saved over by way of a link.
+cp berry.txt kept.txt
+ln -s berry.txt soft.svg
+ln berry.txt hard.svg
+exits_with 2 berry.txt soft.svg
+exits_with 2 berry.txt hard.svg
+exits_with 2 soft.svg berry.txt
+cmp berry.txt kept.txt
+
+# A thread count that can't be printed isn't taken for a success.
+if [ -c /dev/full ]; then exits_with 3 berry.txt berry.svg > /dev/full; fi
