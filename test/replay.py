@@ -5,9 +5,27 @@ import os
 import re
 import subprocess
 import xml.etree.ElementTree as xml
+from dataclasses import dataclass
+from fractions import Fraction
 
 SVG = "{http://www.w3.org/2000/svg}"
-COLORS = {"a": "#e8762c", "b": "#33241f", "c": "#fffaf0"}
+
+# The key isn't in the order of its symbols, and no chart here uses "u".
+COLORS = {"b": "#33241f", "u": "#0000ff", "a": "#e8762c", "c": "#fffaf0"}
+
+
+@dataclass
+class Options:
+    """The defaults are README.md's."""
+
+    thread: float = 45
+    jump: int = 3
+    tail: float = 4
+    count: int = 14
+    top: str = "backslash"
+
+    def __post_init__(self):
+        self.thread_mm, self.tail_mm = round(10 * self.thread), round(10 * self.tail)
 
 
 def numbers(text):
@@ -21,64 +39,163 @@ def beat(stroke):
     return start, start + numbers(animation.get("dur"))[0]
 
 
-def groups(root, side, kind):
-    return root.findall(f".//*[@id='{side}']//*[@class='{kind}']")
+def texts(group):
+    return [text.text for text in group.iter(SVG + "text")]
 
 
-def check(rows, thread_cm, jump, top):
-    with open("chart.txt", "w") as chart:
-        chart.writelines(f"{symbol} = {color} {symbol}\n" for symbol, color in COLORS.items())
-        chart.write("\n".join(rows))
-    options = ["--thread", str(thread_cm), "--jump", str(jump), "--top", top]
-    table = subprocess.check_output([os.environ["PROGRAM"], "chart.txt", "out.svg", *options], text=True)
-    root = xml.parse("out.svg").getroot()
+class Thread:
+    """The parts of the picture that show one thread, and what its diagonals say about it."""
 
-    cloth, threads, now = {}, [], 0
-    layers = [groups(root, side, kind) for kind in ("thread", "needle") for side in ("front", "back")]
-    assert len({len(layer) for layer in layers}) == 1
-    for front, back, *needles in zip(*layers):
-        color = front.get("stroke")
-        assert back.get("stroke") == color
-        threads.append(color)
-        diagonals, behind = front.findall(SVG + "use"), back.findall(SVG + "g")
-        assert len(behind) == len(diagonals) + 1
+    def __init__(self, front, back, front_needle, back_needle, status, options):
+        self.front, self.back, self.status = front, back, status
+        self.needles = [front_needle, back_needle]
+        self.color = front.get("stroke")
+        self.diagonals, self.behind = front.findall(SVG + "use"), back.findall(SVG + "g")
 
-        # The sides take turns, and nothing is drawn before what came before it is done.
-        for stroke in [behind[0]] + [each for pair in zip(diagonals, behind[1:]) for each in pair]:
-            start, end = beat(stroke)
-            assert start >= now - 0.0001
-            now = end
-
-        holes = []
-        for diagonal in diagonals:
+        self.holes = []
+        for diagonal in self.diagonals:
             dx, _, _, dy, x, y = numbers(diagonal.get("transform"))
             assert abs(dx) == abs(dy) == 1
-            holes += [(x, y), (x + 100 * dx, y + 100 * dy)]
-            square = (min(x / 100, x / 100 + dx), min(y / 100, y / 100 + dy))
-            cloth.setdefault(square, []).append((color, "backslash" if dx == dy else "slash"))
+            self.holes += [(x, y), (x + 100 * dx, y + 100 * dy)]
 
-        for down, up, strand in zip(holes[1::2], holes[2::2], behind[1:]):
+        # The millimeters of each stitch and jump in turn, rounded up to a thousandth of a square.
+        self.lengths = []
+        for index, (start, end) in enumerate(zip(self.holes, self.holes[1:])):
+            squared = int(10 * (end[0] - start[0])) ** 2 + int(10 * (end[1] - start[1])) ** 2
+            assert squared > 0, "the needle came up through the hole that it just went down"
+            thousandths = math.isqrt(squared - 1) + 1 + (400 if index % 2 == 0 else 0)
+            self.lengths.append(Fraction(thousandths * 254, 10_000 * options.count))
+
+
+def read_threads(root, options):
+    layers = [
+        root.findall(f".//*[@id='{side}']//*[@class='{kind}']")
+        for kind in ("thread", "needle")
+        for side in ("front", "back")
+    ]
+    layers.append(root.findall("*[@class='status']"))
+    assert len({len(layer) for layer in layers}) == 1
+    return [Thread(*parts, options) for parts in zip(*layers)]
+
+
+def check_route(threads, rows, options):
+    cloth = {}
+    for thread in threads:
+        holes, laid = thread.holes, {}
+        for up, down in zip(holes[0::2], holes[1::2]):
+            square = (min(up[0], down[0]) / 100, min(up[1], down[1]) / 100)
+            slant = "backslash" if up[0] - down[0] == up[1] - down[1] else "slash"
+            laid.setdefault(square, []).append((thread.color, slant))
+
+        # A thread finishes what it starts, and no other thread goes over it.
+        assert laid and cloth.keys().isdisjoint(laid)
+        cloth.update(laid)
+
+        assert thread.back.get("stroke") == thread.color
+        assert len(thread.behind) == len(thread.diagonals) + 1
+        for down, up, strand in zip(holes[1::2], holes[2::2], thread.behind[1:]):
             path = numbers(strand[0].get("d"))
             assert (tuple(path[:2]), tuple(path[-2:])) == (down, up)
-            assert 0 < math.dist(down, up) <= 100 * jump
+            assert 0 < math.dist(down, up) <= 100 * options.jump
 
-        for needle in needles:
+        for needle in thread.needles:
             stops = needle.find(SVG + "animateTransform").get("values").split(";")
             assert [tuple(numbers(stop)) for stop in stops[1:-1]] == holes
 
-        squares = sum(map(math.dist, holes, holes[1:])) / 100 + 0.2 * len(holes)
-        assert squares * 2.54 / 14 + 2 * 4 <= thread_cm
+        assert sum(thread.lengths) + 2 * options.tail_mm <= options.thread_mm
 
-    bottom = "slash" if top == "backslash" else "backslash"
+    bottom = "slash" if options.top == "backslash" else "backslash"
     assert cloth == {
-        (x, y): [(COLORS[symbol], bottom), (COLORS[symbol], top)]
+        (x, y): [(COLORS[symbol], bottom), (COLORS[symbol], options.top)]
         for y, row in enumerate(rows)
         for x, symbol in enumerate(row)
         if symbol != "."
     }
 
-    for line, (symbol, color) in zip(table.splitlines()[1:], COLORS.items()):
-        assert line.split()[:3] == [symbol, str("".join(rows).count(symbol)), str(threads.count(color))]
+    colors = [thread.color for thread in threads]
+    assert colors == sorted(colors, key=list(COLORS.values()).index)
+
+
+def check_timing(threads):
+    """The sides take turns, and nothing is drawn before what came before it is done."""
+    now = 0
+    for thread in threads:
+        pairs = zip(thread.diagonals, thread.behind[1:])
+        for stroke in [thread.behind[0]] + [each for pair in pairs for each in pair]:
+            start, end = beat(stroke)
+            assert start >= now - 0.0001
+            now = end
+
+
+def check_table(table, threads, rows, options):
+    def meters(millimeters):
+        return "{}.{:02} m".format(*divmod(math.ceil(Fraction(millimeters, 10)), 100))
+
+    def line(name, symbols):
+        crosses = sum(row.count(symbol) for row in rows for symbol in symbols)
+        cut = [thread for thread in threads if thread.color in map(COLORS.get, symbols)]
+        used = sum(sum(thread.lengths) + 2 * options.tail_mm for thread in cut)
+        return [name, str(crosses), str(len(cut)), meters(len(cut) * options.thread_mm), meters(used)]
+
+    assert [re.split("  +", each) for each in table.splitlines()] == [
+        ["Color", "Crosses", "Threads", "To cut", "Used"],
+        *(line(f"Floss {symbol}", [symbol]) for symbol in COLORS),
+        line("Total", COLORS),
+    ]
+
+
+def check_key_and_captions(root, threads, options):
+    key = root.find("*[@id='key']")
+    assert texts(key)[0] == f"Threads of {options.thread} cm"
+    assert len(key.findall(SVG + "g")) == len(COLORS)
+    for row, (symbol, color) in zip(key.findall(SVG + "g"), COLORS.items()):
+        cut = [thread for thread in threads if thread.color == color]
+        assert row.find(SVG + "circle").get("fill") == color
+        assert texts(row) == [f"Floss {symbol}", str(len(cut))]
+        for number, thread in enumerate(cut, 1):
+            caption = f"Floss {symbol}, thread {number} of {len(cut)}"
+            assert texts(thread.status) == [caption, "Thread left", "Fasten off"]
+
+    crosses = sum(len(thread.diagonals) for thread in threads) // 2
+    assert texts(root)[0] == root.find(SVG + "title").text == "R&B <sampler>"
+    assert texts(root)[-1] == "Finished: {} from {}".format(
+        "1 cross" if crosses == 1 else f"{crosses:,} crosses",
+        "1 thread" if len(threads) == 1 else f"{len(threads):,} threads",
+    )
+
+
+def check_gauge(thread, options):
+    left = [options.thread_mm]
+    for length in [options.tail_mm, *thread.lengths, options.tail_mm]:
+        left.append(left[-1] - length)
+
+    track, bar = thread.status.iter(SVG + "rect")
+    assert bar.get("fill") == thread.color
+    widths = numbers(bar.find(SVG + "animate").get("values"))
+    assert len(widths) == len(left)
+    for width, millimeters in zip(widths, left):
+        exact = float(track.get("width")) * math.floor(millimeters) / options.thread_mm
+        assert abs(width - exact) < 0.050001  # It's written to one decimal place.
+
+
+def check(rows, **given):
+    with open("chart.txt", "w") as chart:
+        chart.write("title: R&B <sampler>\n")
+        chart.writelines(f"{symbol} = {color} Floss {symbol}\n" for symbol, color in COLORS.items())
+        chart.write("\n".join(rows))
+    command = [os.environ["PROGRAM"], "chart.txt", "out.svg"]
+    command += [f"--{name}={value}" for name, value in given.items()]
+    table = subprocess.check_output(command, text=True)
+    root = xml.parse("out.svg").getroot()
+
+    options = Options(**given)
+    threads = read_threads(root, options)
+    check_route(threads, rows, options)
+    check_timing(threads)
+    check_table(table, threads, rows, options)
+    check_key_and_captions(root, threads, options)
+    for thread in threads:
+        check_gauge(thread, options)
 
 
 def blotches(width, height):
@@ -88,7 +205,9 @@ def blotches(width, height):
     return ["".join(symbol(x, y) for x in range(width)) for y in range(height)]
 
 
-check(["a"], 9, 1, "backslash")
-check(blotches(30, 20), 12.5, 1, "slash")
-check(blotches(30, 20), 1000000, 2000000, "backslash")
-check(blotches(250, 200), 45, 3, "backslash")  # As large as a full-coverage picture.
+check(["a"], thread=9, jump=1)
+check(blotches(30, 20), thread=12.5, jump=1, top="slash")
+check(blotches(30, 20), thread=1000000, jump=2000000)
+check(blotches(9, 41), thread=100, jump=7, tail=2.5, count=11)
+check(blotches(41, 3), thread=0.7, tail=0, count=32)
+check(blotches(250, 200))  # As large as a full-coverage picture.
