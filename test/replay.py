@@ -116,6 +116,94 @@ def check_route(threads, rows, options):
     assert colors == sorted(colors, key=list(COLORS.values()).index)
 
 
+def on_page(element, point, parents):
+    """Returns where a point in the element's coordinates is on the page."""
+    x, y = point
+    while element is not None:
+        for name, arguments in reversed(re.findall(r"(\w+)\((.*?)\)", element.get("transform", ""))):
+            first, last = numbers(arguments)[0], numbers(arguments)[-1]
+            x, y = {"translate": (x + first, y + last), "scale": (x * first, y * last)}[name]
+        element = parents.get(element)
+    return x, y
+
+
+def check_layout(root, threads, rows):
+    """The front is as the chart is, and the back is beside it, turned over left to right."""
+    parents = {child: parent for parent in root.iter() for child in parent}
+    width, height = len(rows[0]), len(rows)
+    corners = {}
+    edge = 0
+    for side, label in [("front", "Front"), ("back", "Back, turned over left to right")]:
+        group = root.find(f".//*[@id='{side}']")
+        assert texts(parents[group]) == [label]
+        corners[side] = [on_page(group, hole, parents) for hole in [(0, 0), (100 * width, 100 * height)]]
+
+        # Each thread and needle is drawn in its side's own coordinates.
+        for thread in threads:
+            needle = thread.needles[side == "back"]
+            for part in [getattr(thread, side), needle]:
+                assert on_page(part, (100 * width, 100 * height), parents) == corners[side][1]
+
+        # The whole chart is on the cloth, which is on the page and clear of the other side.
+        cloth = group.find(SVG + "rect")
+        x, y, across, down = (float(cloth.get(name)) for name in ("x", "y", "width", "height"))
+        assert x < 0 and y < 0 and 100 * width < x + across and 100 * height < y + down
+        xs, ys = zip(*(on_page(group, point, parents) for point in [(x, y), (x + across, y + down)]))
+        assert edge < min(xs) and 0 < min(ys) and max(ys) < 900
+        edge = max(xs)
+
+    assert root.get("viewBox") == "0 0 1600 900"
+    assert edge < on_page(root.find("*[@id='key']"), (0, 0), parents)[0] < 1600
+
+    (left, top), (right, bottom) = corners["front"]
+    assert left < right and top < bottom
+    assert math.isclose((right - left) / width, (bottom - top) / height)
+    (back_right, back_top), (back_left, back_bottom) = corners["back"]
+    assert (back_top, back_bottom) == (top, bottom)
+    assert math.isclose(back_right - back_left, right - left)
+
+
+def check_tints(root, rows):
+    tints = root.findall(f".//*[@id='front']/{SVG}g/{SVG}path")
+    assert [tint.get("fill") for tint in tints] == list(COLORS.values())
+    assert not root.findall(f".//*[@id='back']/{SVG}g/{SVG}path")
+    for tint, symbol in zip(tints, COLORS):
+        assert tint.get("transform") is None and 0 < float(tint.get("opacity")) < 1
+        assert sorted(tint.get("d").split("M")[1:]) == sorted(
+            f"{100 * x} {100 * y}h100v100h-100z"
+            for y, row in enumerate(rows)
+            for x in range(len(row))
+            if row[x] == symbol
+        )
+
+
+def path_ends(path):
+    """Returns where the last stretch of a path, which has no H, V or Z, starts and ends."""
+    at = start = (0, 0)
+    for command, arguments in re.findall(r"([a-zA-Z])([^a-zA-Z]*)", path.get("d")):
+        x, y = numbers(arguments)[-2:]
+        at = (x, y) if command.isupper() else (at[0] + x, at[1] + y)
+        if command in "Mm":
+            start = at
+    return start, at
+
+
+def check_strands(root, threads):
+    """Each stroke is drawn the way that the needle goes, and the tails are at a thread's ends."""
+    for path in root.find(".//*[@id='diagonal']"):
+        start, end = path_ends(path)
+        assert all(0 <= each < 25 for each in start) and all(75 < each <= 100 for each in end)
+
+    for thread in threads:
+        assert {diagonal.get("href") for diagonal in thread.diagonals} == {"#diagonal"}
+        first, *jumps, last = thread.behind
+        assert [each.get("class") for each in thread.behind] == ["tail", *["jump"] * len(jumps), "tail"]
+        assert path_ends(first[0])[1] == thread.holes[0] and path_ends(last[0])[0] == thread.holes[-1]
+        for strand in thread.behind:
+            outline, floss = strand.findall(SVG + "path")
+            assert floss.get("d") == outline.get("d") and floss.get("stroke") is None
+
+
 def check_timing(threads):
     """The sides take turns, and nothing is drawn before what came before it is done."""
     now = 0
@@ -191,6 +279,9 @@ def check(rows, **given):
     options = Options(**given)
     threads = read_threads(root, options)
     check_route(threads, rows, options)
+    check_layout(root, threads, rows)
+    check_tints(root, rows)
+    check_strands(root, threads)
     check_timing(threads)
     check_table(table, threads, rows, options)
     check_key_and_captions(root, threads, options)
