@@ -23,6 +23,7 @@ class Options:
     tail: float = 4
     count: int = 14
     top: str = "backslash"
+    speed: int = 8
 
     def __post_init__(self):
         self.thread_mm, self.tail_mm = round(10 * self.thread), round(10 * self.tail)
@@ -30,13 +31,6 @@ class Options:
 
 def numbers(text):
     return [float(word) for word in re.findall(r"-?[\d.]+", text)]
-
-
-def beat(stroke):
-    """Returns when a stroke starts and stops being drawn."""
-    animation = stroke.find(SVG + "animate")
-    start = numbers(animation.get("begin"))[0]
-    return start, start + numbers(animation.get("dur"))[0]
 
 
 def texts(group):
@@ -100,7 +94,7 @@ def check_route(threads, rows, options):
 
         for needle in thread.needles:
             stops = needle.find(SVG + "animateTransform").get("values").split(";")
-            assert [tuple(numbers(stop)) for stop in stops[1:-1]] == holes
+            assert [tuple(numbers(stop)) for stop in stops] == [holes[0], *holes, holes[-1]]
 
         assert sum(thread.lengths) + 2 * options.tail_mm <= options.thread_mm
 
@@ -204,15 +198,67 @@ def check_strands(root, threads):
             assert floss.get("d") == outline.get("d") and floss.get("stroke") is None
 
 
-def check_timing(threads):
-    """The sides take turns, and nothing is drawn before what came before it is done."""
-    now = 0
-    for thread in threads:
+def microseconds(clock):
+    assert clock.endswith("ms")
+    return round(1000 * float(clock[:-2]))
+
+
+def span(element, attribute, **expected):
+    """Returns when the element's one animation of the attribute starts and ends."""
+    [animation] = [child for child in element if child.get("attributeName") == attribute]
+    assert {name: animation.get(name) for name in expected} == expected
+    start = microseconds(animation.get("begin"))
+    return start, start + microseconds(animation.get("dur"))
+
+
+def shown(element):
+    assert element.get("display") == "none"
+    return span(element, "display", to="inline", fill=None)
+
+
+def hidden(element):
+    assert element.get("display") is None  # A viewer that doesn't animate shows it.
+    return span(element, "display", to="none", fill=None)
+
+
+def check_timing(root, threads, options):
+    """One thing happens at a time, at the speed that was asked for, and nothing shows early."""
+    # A stroke is one long dash, which its offset slides into view.
+    for side in ("front", "back"):
+        assert root.find(f".//*[@id='{side}']/*[@stroke-dasharray='1 2']/*[@class='thread']") is not None
+    for path in root.findall(".//*[@id='diagonal']/*") + root.findall(f".//*[@class='thread']//{SVG}path"):
+        assert path.get("pathLength") == "1"
+
+    now = 1_000_000
+    for index, thread in enumerate(threads):
+        # A diagonal and the jump after it take a beat each.
+        beat = 500_000 // (min(options.speed, 2) if index == 0 else options.speed)
+        start = now
         pairs = zip(thread.diagonals, thread.behind[1:])
         for stroke in [thread.behind[0]] + [each for pair in pairs for each in pair]:
-            start, end = beat(stroke)
-            assert start >= now - 0.0001
-            now = end
+            assert span(stroke, "stroke-dashoffset", values="1;0", fill="freeze") == (now, now + beat)
+            now += beat
+
+        sewing, whole = (start, now), shown(thread.status)
+        assert whole[0] == start and whole[1] > now
+        for side in (thread.front, thread.back):
+            assert hidden(side) == (0, start)
+            assert span(side, "stroke-dashoffset", to="1.1", fill=None) == whole
+
+        # The first beat is on the back, and a needle is faint while it's behind the cloth.
+        for needle, opacities in zip(thread.needles, ["0.45;1", "1;0.45"]):
+            assert shown(needle) == whole
+            assert span(needle, "transform", type="translate", fill="freeze") == sewing
+            cycle = span(needle, "opacity", values=opacities, calcMode="discrete")
+            assert cycle == (start, start + 2 * beat)
+            assert microseconds(needle.find(SVG + "animate").get("repeatDur")) == now - start
+
+        *_, fasten_off = thread.status.iter(SVG + "text")
+        *_, bar = thread.status.iter(SVG + "rect")
+        assert span(bar, "width", fill="freeze") == sewing and shown(fasten_off) == (now, whole[1])
+        now = whole[1]
+
+    assert hidden(root[-1]) == (0, now)
 
 
 def check_table(table, threads, rows, options):
@@ -282,7 +328,7 @@ def check(rows, **given):
     check_layout(root, threads, rows)
     check_tints(root, rows)
     check_strands(root, threads)
-    check_timing(threads)
+    check_timing(root, threads, options)
     check_table(table, threads, rows, options)
     check_key_and_captions(root, threads, options)
     for thread in threads:
@@ -297,8 +343,8 @@ def blotches(width, height):
 
 
 check(["a"], thread=9, jump=1)
-check(blotches(30, 20), thread=12.5, jump=1, top="slash")
-check(blotches(30, 20), thread=1000000, jump=2000000)
-check(blotches(9, 41), thread=100, jump=7, tail=2.5, count=11)
-check(blotches(41, 3), thread=0.7, tail=0, count=32)
+check(blotches(30, 20), thread=12.5, jump=1, top="slash", speed=1)
+check(blotches(30, 20), thread=1000000, jump=2000000, speed=10000)
+check(blotches(9, 41), thread=100, jump=7, tail=2.5, count=11, speed=30)
+check(blotches(41, 3), thread=0.7, tail=0, count=32, speed=7)
 check(blotches(250, 200))  # As large as a full-coverage picture.
