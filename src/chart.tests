@@ -36,3 +36,55 @@ test "a damaged chart is read or refused, and never panics" (position: u8, new_b
     expect floss.crosses.all(square => square.x < chart.width and square.y < chart.height)
   }
 }
+
+type Cell = empty | heart | equals | letter
+type Side = Int where 1 <= it <= 6
+
+test "a chart reads back as it was drawn" (
+  cells: [[Cell; 6]; 6],
+  width: Side,
+  height: Side,
+  is_from_windows: Bool,
+) {
+  symbols = ['.', '♥', '=', 't']
+  var lines: List<Text> = ["title: a = b", "♥ = red", "= = tan", "t = blue", ""]
+  var drawn = List.filled(4, Set<Square>())
+  for y in 0..height {
+    lines.push(cells[y][..width].map(cell => "{symbols[Int(cell)]}").join(""))
+    for x in 0..width { drawn[Int(cells[y][x])].add(Square { x, y }) }
+  }
+
+  text = lines.join(if is_from_windows { "\r\n" } else { "\n" })
+  if drawn[0].size == width * height {
+    expect parse(text) fails :no_crosses
+    return
+  }
+
+  chart = parse(text)
+  expect (chart.title, chart.width, chart.height) == ("a = b", width, height)
+  expect chart.flosses.map(floss => floss.name) == ["red", "tan", "blue"]
+  expect chart.flosses.map(floss => floss.crosses) == drawn[1..]
+}
+
+test "empty lines and the spaces around a row aren't squares" {
+  chart = parse("r = red\n  r.\n\n.r\t\n")
+  expect (chart.width, chart.height) == (2, 2)
+  expect chart.flosses[0].crosses == Set.of([Square { x: 0, y: 0 }, Square { x: 1, y: 1 }])
+}
+
+test "refuses a chart that's too tall" {
+  expect parse(".\n".repeat(max_side + 1)) fails :on_line(1_000_001, :too_large)
+}
+
+fn complaint(text: Str) -> Text {
+  _ = parse(text) catch e { return e.message() }
+  "none"
+}
+
+test complaint {
+  "ab = red"         => "line 1: a color's symbol has to be one character, other than '.'"
+  "a = red\na = tan" => "line 2: 'a' is already in the key"
+  "a = foxy red"     => "line 1: expected a solid color such as #e8762c or tomato, but found 'foxy'"
+  "a = red\naa\naaa" => "line 3: this row is 3 wide, but the first is 2"
+  "a = red\n.."      => "the chart has no crosses"
+}
