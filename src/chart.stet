@@ -39,13 +39,19 @@ pub fn ChartError.message(self) -> Text {
   }
 }
 
+// Returns the first word, or all of a color such as rgb(232, 118, 44), which has spaces in it.
+fn color_word(description: Str) -> Str {
+  word = description.words().first() else ""
+  if word.has('(') and description.find(')') is some(end) { description[..end + 1] } else { word }
+}
+
 // Adds a line of the key, whose description is a color and then an optional name.
 fn Chart.add_floss(edit self, symbol_text: Str, description: Str) {
   [symbol] = symbol_text.char_list() else fail Mistake.bad_symbol
   if symbol == blank { fail Mistake.bad_symbol }
   if @flosses.any(floss => floss.symbol == symbol) { fail Mistake.repeated_symbol(symbol) }
 
-  word = description.words().first() else ""
+  word = color_word(description)
   color = colors.parse(word) else fail Mistake.bad_color(word)
   if color.alpha() != 255 { fail Mistake.bad_color(word) }
 

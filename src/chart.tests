@@ -13,6 +13,14 @@ test "any one character can be a symbol, in a file from Windows too" {
   expect chart.flosses.map(floss => floss.crosses.size) == [2, 1, 1]
 }
 
+test "a CSS color can have spaces between its parentheses" {
+  chart = parse("r = {each("rgb(255, 0, 0)", "hsl(0 100% 50%)", "red")} Berry (DMC 666)\nr")
+  expect chart.flosses[0].color == colors.rgb(255, 0, 0)
+  expect chart.flosses[0].name == "Berry (DMC 666)"
+}
+
+expect parse("a = rgb(255, 0") fails :on_line(1, :bad_color("rgb(255,"))
+expect parse("a = rgb(0 0 0 / 50%) Smoke") fails :on_line(1, :bad_color("rgb(0 0 0 / 50%)"))
 expect parse("ab = red") fails :on_line(1, :bad_symbol)
 expect parse(". = red") fails :on_line(1, :bad_symbol)
 expect parse("a = red\na = blue") fails :on_line(2, :repeated_symbol('a'))
