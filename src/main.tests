@@ -1,6 +1,8 @@
 // These tests run the real main on a simulated machine.
 import server/scenarios { CommandResult, read_file, run_command }
 
+const readme: Str = embed "../README.md"
+const fox: Str = embed "../charts/fox.txt"
 const berry = "r = red Berry\ng = green Leaf\n.g.\nrrr\n"
 
 fn with_tool(scene: fn()) {
@@ -18,6 +20,13 @@ test "prints a thread count for each color" with scenarios {
     """
   with_tool(() => {
     expect run_command("berry out.svg --thread 9.5") == CommandResult { stdout: count }
+  })
+}
+
+test "the fox's thread count is the one in README.md" with scenarios {
+  scenarios.run(main, autostart: false, files: [("fox", fox)], () => {
+    count = run_command("fox out.svg --thread 45 --jump 3").stdout
+    expect readme.contains("```text\n{count}```")
   })
 }
 

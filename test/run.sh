@@ -7,6 +7,13 @@ printf 'r = red Berry\nrrr\n' > berry.txt
 grep -q '^Berry  *3  *1 ' counts
 grep -q '</svg>' berry.svg
 
+# Another run gives the same route.
+printf 'r = red\nr.r.r\n.r.r.\nr.r.r\n.r.r.\n' > dots.txt
+"$PROGRAM" dots.txt first.svg > first
+"$PROGRAM" dots.txt second.svg > second
+cmp first second
+cmp first.svg second.svg
+
 exits_with() {
   expected=$1
   shift
