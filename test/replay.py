@@ -138,6 +138,11 @@ def check_layout(root, threads, rows):
             for part in [getattr(thread, side), needle]:
                 assert on_page(part, (100 * width, 100 * height), parents) == corners[side][1]
 
+            # The needle is the same size on any chart.
+            [shape] = needle.findall(SVG + "use[@href='#needle']")
+            ends = [on_page(shape, point, parents) for point in [(0, 0), (0, 1)]]
+            assert math.isclose(math.dist(*ends), 1)
+
         # The whole chart is on the cloth, which is on the page and clear of the other side.
         cloth = group.find(SVG + "rect")
         x, y, across, down = (float(cloth.get(name)) for name in ("x", "y", "width", "height"))
@@ -147,7 +152,14 @@ def check_layout(root, threads, rows):
         edge = max(xs)
 
     assert root.get("viewBox") == "0 0 1600 900"
-    assert edge < on_page(root.find("*[@id='key']"), (0, 0), parents)[0] < 1600
+    assert [shape.get("id") for shape in root.find(SVG + "defs")] == ["weave", "diagonal", "needle"]
+
+    # The key is beside the back, with each row clear of the one above.
+    above = 0
+    for row in root.findall(f"*[@id='key']/{SVG}g"):
+        x, y = on_page(row, (0, 0), parents)
+        assert edge < x < 1600 and above + float(row[-1].get("font-size")) <= y < 900
+        above = y
 
     (left, top), (right, bottom) = corners["front"]
     assert left < right and top < bottom
