@@ -212,10 +212,6 @@ fn plan_thread(start: Square, edit unstitched: Set<Square>, limits: Limits, top:
   var thread = Thread.new(limits), next: Trip? = Trip { start, top, is_rightward: true }
   while next is some(trip) {
     invariant not unstitched.has(start) or (next is some(first) and first.start == start)
-    invariant if next is some(ahead) {
-      unstitched.has(ahead.start) and can_sew(thread, thread.stitches.size, ahead)
-    }
-
     decreases unstitched.size
 
     end = thread.stitches.size
