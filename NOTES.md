@@ -21,7 +21,9 @@
 - A thread finishes every cross that it starts. One too short for a cross and two tails is refused.
 - The rule about holes is for one thread. A new thread may come up where the last one went down.
 - A jump may pass behind blank squares. Running a thread under other stitches isn't planned for.
-- What's left of an ended thread isn't used again, so "To cut" is more than "Used".
+- What's left of an ended thread isn't used again, so "To cut" is never less than "Used".
+- Each length in the table is rounded up by itself, so a total can be less than its column's sum.
+- Empty lines and the spaces around a line are skipped, even inside the grid. A blank row is all `.`.
 - A chart with no crosses is refused, and so is saving the SVG over the chart.
 - The same chart and options always give the same route.
 - The upper bounds in `--help`, and a million squares on a side, only keep the arithmetic exact.

@@ -55,13 +55,35 @@ rr.
 Proved of every route that's planned, for any chart and options:
 - Each cross of a color gets exactly two diagonals in that color, with the chosen slant on top. No
   other square gets a stitch of it.
+- Every thread sews at least one cross, and finishes each that it starts.
 - The needle never comes up through the hole that the same thread just went down.
 - No jump is longer than `--jump`.
-- A thread's stitches, jumps and two tails fit in `--thread`. That takes the thread to lie straight,
-  and to use a fifth of a square each time that it passes through the cloth.
+- A thread's stitches, jumps and two tails fit in `--thread`, which is refused only if it's too short
+  for one cross and two tails.
+- Otherwise planning finishes with a route, and doesn't crash, unless memory runs out.
+
+Proved of what's worked out from the route:
+- The numbers for a row of the thread count are the crosses, the threads, their length as cut and
+  the length used, with each length rounded up to a centimeter. "To cut" is never less than "Used".
+- The gauge's readings count each stitch, jump and tail at its length, rounded down to a millimeter.
+
+Proved of the command:
+- It passes each option on as it was read, and makes only one plan.
+- It saves the SVG only after finding that it isn't the chart's file, and changes no other file.
+
+Where the proofs stop:
+- Lengths are a model, which hasn't been measured on cloth. The thread lies straight, and uses a
+  fifth of a square each time that it passes through. Each stitch and jump is rounded up to a
+  thousandth of a square.
+- They begin with the chart and the options as they were read, and end with the route and its
+  numbers. Nothing is proved of the table's text or the SVG.
 
 Only tested:
-- Reading the chart and the options.
-- That planning always finishes without a crash, and that routes are neat and thrifty.
-- That the SVG and the thread count show the planned route. test/replay.py reads the SVG back and
-  checks the rules above on it.
+- Reading the chart and the options. Generated charts read back as they were drawn.
+- That routes are neat and thrifty, and the same on every run.
+- That the table and the SVG are written without a crash, and show the planned route.
+  test/replay.py reads the SVG back, checks the rules above on its diagonals, and works out from
+  them the table, the key, the captions, the gauge, the back and the timing. It also checks the
+  tints, and where things are on the page.
+
+No test plays the SVG in a browser.
