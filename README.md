@@ -58,8 +58,8 @@ Proved of every route that's planned, for any chart and options:
 - Every thread sews at least one cross, and finishes each that it starts.
 - The needle never comes up through the hole that the same thread just went down.
 - No jump is longer than `--jump`.
-- A thread's stitches, jumps and two tails fit in `--thread`, which is refused only if it's too short
-  for one cross and two tails.
+- A thread's stitches, jumps and two tails fit in `--thread`, which is refused only if it's too
+  short for one cross and two tails.
 - Otherwise planning finishes with a route, and doesn't crash, unless memory runs out.
 
 Proved of what's worked out from the route:
@@ -68,8 +68,10 @@ Proved of what's worked out from the route:
 - The gauge's readings count each stitch, jump and tail at its length, rounded down to a millimeter.
 
 Proved of the command:
-- It passes each option on as it was read, and makes only one plan.
-- It saves the SVG only after finding that it isn't the chart's file, and changes no other file.
+- It passes the six options on to the planner and the picture as they were read, and makes only
+  one plan.
+- It saves to a file only after finding that it isn't the one that it read. That it touches no
+  files but CHART and SVG is checked at run time, by the limits in package.stet.
 
 Where the proofs stop:
 - Lengths are a model, which hasn't been measured on cloth. The thread lies straight, and uses a
