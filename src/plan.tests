@@ -16,3 +16,26 @@ test "the thread count adds up every stitch, jump and tail, and lists an unused 
 
     """
 }
+
+const fox: Str = embed "../charts/fox.txt"
+
+// Returns the holes that the needle goes down and then comes straight back up through.
+fn holes_reused(text: Str, thread: supplies.Centimeters, top: Slant) -> List<grid.Hole> {
+  planned = make(chart.parse(text), Supplies { thread, tail: 4, count: 14 }, 3, top)
+    else panic("the thread is long enough")
+  stitches = planned.flosses.flat_map(part => part.threads.flat_map(each_one => each_one.stitches))
+  var holes = List<grid.Hole>()
+  for i in 1..stitches.size {
+    if stitches[i].up() == stitches[i - 1].down() { holes.push(stitches[i].up()) }
+  }
+
+  holes
+}
+
+test "a new thread doesn't come up where the last one went down" {
+  expect holes_reused(fox, 20, :slash) == []
+}
+
+test "a new color doesn't come up where the last one went down, even after an unused one" {
+  expect holes_reused("r = red\n{each("", "u = blue")}\ng = green\ng\nr", 45, :backslash) == []
+}
