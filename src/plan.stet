@@ -1,7 +1,7 @@
 // The route for a whole chart, which the thread count and the picture are both made from.
 import unicode
 import ./chart { Chart, Floss }
-import ./grid { Slant, Square }
+import ./grid { Slant, Square, Stitch }
 import ./layers { are_whole_crosses, whole_cross }
 import ./route
 import ./supplies { Supplies }
@@ -17,6 +17,15 @@ pub type Plan {
   pub readonly flosses: List<FlossPlan>,
 }
   claim no_thread_runs_out(@flosses, @supplies)
+
+  // This holds across a change of thread or of color too.
+  claim route.always_changes_hole(whole_route(@flosses))
+
+// Every stitch of every color, in the order that they're sewn.
+spec fn whole_route(flosses: [FlossPlan]) -> [Stitch] {
+  last = flosses.last() else return []
+  whole_route(flosses[..flosses.size - 1]) + route.stitches_from(last.threads)
+}
 
 spec fn no_thread_runs_out(flosses: [FlossPlan], supplies: Supplies) -> Bool {
   every part in flosses {

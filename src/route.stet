@@ -239,6 +239,17 @@ pub spec fn layers_from(square: Square, threads: [Thread]) -> [Slant] {
   layers_from(square, threads[..threads.size - 1]) + layers_on(square, last.stitches)
 }
 
+// The stitches of these threads, in the order that they're sewn.
+pub spec fn stitches_from(threads: [Thread]) -> [Stitch] {
+  last = threads.last() else return []
+  stitches_from(threads[..threads.size - 1]) + last.stitches
+}
+
+// Whether the needle never comes up through the hole that it just went down.
+pub spec fn always_changes_hole(stitches: [Stitch]) -> Bool {
+  every i in 1..stitches.size { stitches[i].up() != stitches[i - 1].down() }
+}
+
 // Returns the threads that stitch these crosses, in the order that they're used.
 pub fn threads_for(crosses: Set<Square>, limits: Limits, top: Slant) -> List<Thread> {
   claim every thread in result { thread.limits == limits }

@@ -73,6 +73,9 @@ def read_threads(root, options):
 
 
 def check_route(threads, rows, options):
+    for before, after in zip(threads, threads[1:]):
+        assert after.holes[0] != before.holes[-1], "a thread came up where the last one went down"
+
     cloth = {}
     for thread in threads:
         holes, laid = thread.holes, {}
@@ -355,6 +358,7 @@ def blotches(width, height):
 
 
 check(["a"], thread=9, jump=1)
+check(["a", "b"])  # The second color would start in the hole where the first one ends.
 check(blotches(30, 20), thread=12.5, jump=1, top="slash", speed=1)
 check(blotches(30, 20), thread=1000000, jump=2000000, speed=10000)
 check(blotches(9, 41), thread=100, jump=7, tail=2.5, count=11, speed=30)
