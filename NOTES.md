@@ -10,7 +10,7 @@
 ## Rules that must always hold
 1. Every cross on my chart gets exactly two diagonals, in its own color, and blank squares get none.
 2. The diagonal on top always slants the same way.
-3. The needle never comes up through the hole that it just went down.
+3. The needle never comes up through the hole that it just went down, even with a new thread.
 4. No thread runs out: there's always enough left to fasten it off.
 5. No jump behind the cloth is longer than I allowed.
 6. The picture and the thread count both show the route that was planned, on the front and the back.
@@ -19,7 +19,7 @@
 - Colors are stitched in the key's order, and each is finished before the next begins. A color that
   the grid doesn't use is listed with no threads.
 - A thread finishes every cross that it starts. One too short for a cross and two tails is refused.
-- The rule about holes is for one thread. A new thread may come up where the last one went down.
+- A thread's first diagonal is sewn left to right, unless it would come up where the last went down.
 - A jump may pass behind blank squares. Running a thread under other stitches isn't planned for.
 - What's left of an ended thread isn't used again, so "To cut" is never less than "Used".
 - Each length in the table is rounded up by itself, so a total can be less than its column's sum.

@@ -56,7 +56,7 @@ Proved of every route that's planned, for any chart and options:
 - Each cross of a color gets exactly two diagonals in that color, with the chosen slant on top. No
   other square gets a stitch of it.
 - Every thread sews at least one cross, and finishes each that it starts.
-- The needle never comes up through the hole that the same thread just went down.
+- The needle never comes up through the hole that it just went down, even with a new thread or color.
 - No jump is longer than `--jump`.
 - A thread's stitches, jumps and two tails fit in `--thread`, which is refused only if it's too
   short for one cross and two tails.

@@ -1,7 +1,7 @@
 // The route for a whole chart, which the thread count and the picture are both made from.
 import unicode
 import ./chart { Chart, Floss }
-import ./grid { Slant, Square, Stitch }
+import ./grid { Hole, Slant, Square, Stitch }
 import ./layers { are_whole_crosses, whole_cross }
 import ./route
 import ./supplies { Supplies }
@@ -73,10 +73,15 @@ pub fn make(chart: Chart, supplies: Supplies, jump: Jump, top: Slant) -> Plan? {
   }
 
   limits = Limits { length: try supplies.usable_length(), jump }
-  flosses = chart.flosses.map(floss => FlossPlan {
-    floss,
-    threads: route.threads_for(floss.crosses, limits, top),
-  })
+  var flosses = List<FlossPlan>(), last_hole: Hole? = none
+  for floss in chart.flosses {
+    invariant route.always_changes_hole(whole_route(flosses))
+    invariant last_hole == route.hole_after(whole_route(flosses), none)
+
+    threads = route.threads_for(floss.crosses, limits, top, last_hole)
+    last_hole = route.last_hole_after(threads, last_hole)
+    flosses.push(FlossPlan { floss, threads })
+  }
 
   Plan { title: chart.title, width: chart.width, height: chart.height, supplies, flosses }
 }

@@ -127,6 +127,8 @@ fn sew_trip(edit thread: Thread, at: Size, trip: Trip, edit unstitched: Set<Squa
   proved require unstitched.has(trip.start), can_sew(thread, at, trip)
   claim thread.limits == old thread.limits and not unstitched.has(trip.start)
   claim unstitched.size < old unstitched.size
+  claim thread.stitches.first()
+    == if at == 0 { trip.first() } else { (old thread.stitches).first() }
   claim is_progress(old thread.stitches, thread.stitches, old unstitched, unstitched, trip.top)
 
   room = thread.room_for(at, trip)
@@ -187,6 +189,7 @@ fn add_detours(
   top: Slant,
 ) {
   claim thread.limits == old thread.limits and unstitched.size <= old unstitched.size
+  claim thread.stitches.first() == (old thread.stitches).first()
   claim is_progress(old thread.stitches, thread.stitches, old unstitched, unstitched, top)
 
   var at = first + 1
@@ -203,15 +206,30 @@ fn add_detours(
   }
 }
 
-fn plan_thread(start: Square, edit unstitched: Set<Square>, limits: Limits, top: Slant) -> Thread {
+// Returns a new thread's first trip, which doesn't come up where the last thread went down.
+fn first_trip(start: Square, top: Slant, last_hole: Hole?) -> Trip {
+  trip = Trip { start, top, is_rightward: true }
+  Trip { ..trip, flips_first: last_hole == trip.first().up() }
+}
+
+fn plan_thread(
+  start: Square,
+  last_hole: Hole?,
+  edit unstitched: Set<Square>,
+  limits: Limits,
+  top: Slant,
+) -> Thread {
   proved require unstitched.has(start)
   claim result.limits == limits and not unstitched.has(start)
   claim is_progress([], result.stitches, old unstitched, unstitched, top)
   claim are_whole_crosses(result.stitches, top)
+  claim starts_clear_of(last_hole, result.stitches)
 
-  var thread = Thread.new(limits), next: Trip? = Trip { start, top, is_rightward: true }
+  var thread = Thread.new(limits), next: Trip? = first_trip(start, top, last_hole)
   while next is some(trip) {
     invariant not unstitched.has(start) or (next is some(first) and first.start == start)
+    invariant starts_clear_of(last_hole, thread.stitches)
+    invariant thread.stitches.size > 0 or (next is some(first) and last_hole != first.first().up())
     decreases unstitched.size
 
     end = thread.stitches.size
@@ -250,8 +268,35 @@ pub spec fn always_changes_hole(stitches: [Stitch]) -> Bool {
   every i in 1..stitches.size { stitches[i].up() != stitches[i - 1].down() }
 }
 
-// Returns the threads that stitch these crosses, in the order that they're used.
-pub fn threads_for(crosses: Set<Square>, limits: Limits, top: Slant) -> List<Thread> {
+// Whether the first stitch, if there is one, comes up anywhere but this hole.
+pub spec fn starts_clear_of(hole: Hole?, stitches: [Stitch]) -> Bool {
+  stitches.size == 0 or hole != stitches[0].up()
+}
+
+// The hole that the needle last went down after these stitches, given the one before them.
+pub spec fn hole_after(stitches: [Stitch], before: Hole?) -> Hole? {
+  last = stitches.last() else return before
+  last.down()
+}
+
+pub fn last_hole_after(threads: [Thread], before: Hole?) -> Hole? {
+  proved require every thread in threads { thread.stitches.size > 0 }
+  claim result == hole_after(stitches_from(threads), before)
+
+  thread = threads.last() else return before
+  thread.stitches.last().map(stitch => stitch.down())
+}
+
+// Returns the threads that stitch these crosses, in the order that they're used. `last_hole` is
+// where the color before this one ended.
+pub fn threads_for(
+  crosses: Set<Square>,
+  limits: Limits,
+  top: Slant,
+  last_hole: Hole? = none,
+) -> List<Thread> {
+  claim always_changes_hole(stitches_from(result))
+  claim starts_clear_of(last_hole, stitches_from(result))
   claim every thread in result { thread.limits == limits }
   claim every thread in result { are_whole_crosses(thread.stitches, top) }
   claim every square: Square {
@@ -269,7 +314,8 @@ pub fn threads_for(crosses: Set<Square>, limits: Limits, top: Slant) -> List<Thr
     }
 
     if unstitched.has(start) {
-      threads.push(plan_thread(start, edit unstitched, limits, top))
+      needle = last_hole_after(threads, last_hole)
+      threads.push(plan_thread(start, needle, edit unstitched, limits, top))
     }
   }
 

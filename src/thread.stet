@@ -134,6 +134,8 @@ pub fn Thread.sew(edit self, at: Size, trip: Trip, crosses: Int) {
   require crosses >= 1
   proved require crosses <= @room_for(at, trip), trip.stays_on_grid(crosses)
   claim @limits == old @limits
+  claim @stitches.size > 0
+    and @stitches[0] == if at == 0 { trip.first() } else { (old @stitches)[0] }
   claim every square: Square {
     if not trip.covers(square, crosses) {
       layers_on(square, @stitches) == layers_on(square, old @stitches)
