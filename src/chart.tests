@@ -96,3 +96,7 @@ test complaint {
   "a = red\naa\naaa" => "line 3: this row is 3 wide, but the first is 2"
   "a = red\n.."      => "the chart has no crosses"
 }
+
+test "a slope that's drawn with spaces for blanks isn't stitched as an upright line" {
+  expect parse("r = red\n  r\n r \nr  ") fails :on_line(3, _)
+}
