@@ -74,6 +74,32 @@ test "a chart reads back as it was drawn" (
   expect chart.flosses.map(floss => floss.crosses) == drawn[1..]
 }
 
+type Indent = Int where 0 <= it <= 2
+
+test "crosses stay lined up as they are in the file, or the chart is refused" (
+  rows: [(Indent, [Bool; 3]); 3],
+  is_lined_up: Bool,
+) {
+  space = each(" ", "\t", "\u{a0}", "\u{3000}")
+  indents = rows.map(row => if is_lined_up { rows[0].0 } else { row.0 })
+  var text = "r = red", drawn = Set<Square>()
+  for y, (_, cells) in rows {
+    // Every row starts with a cross, so that the chart has some.
+    text.add("\n{space.repeat(indents[y])}r")
+    drawn.add(Square { x: 0, y })
+    for column, is_cross in cells {
+      text.add(if is_cross { "r" } else { "." })
+      if is_cross { drawn.add(Square { x: column + 1, y }) }
+    }
+  }
+
+  if indents.find_where(indent => indent != indents[0]) is some(y) {
+    expect complaint(text).starts_with("line {y + 2}: ")
+  } else {
+    expect parse(text).flosses[0].crosses == drawn
+  }
+}
+
 test "empty lines and the spaces around a row aren't squares" {
   chart = parse("r = red\n  r.\n\n.r\t\n")
   expect (chart.width, chart.height) == (2, 2)
