@@ -17,6 +17,7 @@ pub type Mistake =
   | bad_color(Text)
   | unknown_symbol(Char)
   | uneven_row(width: Int, expected: Int)
+  | uneven_indent
   | too_large
 
 pub type ChartError = on_line(Int, Mistake) | no_crosses
@@ -28,6 +29,7 @@ fn Mistake.message(self) -> Text {
     :bad_color(word) => "expected a solid color such as #e8762c or tomato, but found '{word}'"
     :unknown_symbol(symbol) => "'{symbol}' isn't in the key above this row"
     :uneven_row(width, expected) => "this row is {width} wide, but the first is {expected}"
+    :uneven_indent => "this row's indent isn't the first's. A blank square is '{blank}'"
     :too_large => "a chart can't be more than {max_side.with_commas()} squares on a side"
   }
 }
@@ -76,20 +78,27 @@ fn Chart.add_row(edit self, row: Str) {
 }
 
 // A row has no spaces, so a row of any symbols can't be taken for the title or a line of the key.
-fn Chart.add_line(edit self, line: Str) {
+fn Chart.add_line(edit self, untrimmed: Str, edit grid_indent: Text) {
+  line = unicode.trim(untrimmed)
   if line.strip_prefix("title: ") is some(title) {
     @title = title.trim()
   } else if line.cut_text(" = ") is (symbol, some(description)) {
     @add_floss(symbol.trim(), description.trim())
   } else if not line.is_empty() {
+    // Dropping a different indent from each row would slide its crosses out of their columns.
+    (indent, _) = unicode.split_prefix_where(untrimmed, symbol => symbol.is_space())
+    if @height == 0 { grid_indent = indent }
+    if indent != grid_indent { fail Mistake.uneven_indent }
     @add_row(line)
   }
 }
 
 pub fn parse(text: Str) -> Chart {
-  var chart = Chart {}
+  var chart = Chart {}, grid_indent = ""
   for index, line in text.trim_prefix("\u{feff}").lines() {
-    chart.add_line(unicode.trim(line)) catch mistake { fail ChartError.on_line(index + 1, mistake) }
+    chart.add_line(line, edit grid_indent) catch mistake {
+      fail ChartError.on_line(index + 1, mistake)
+    }
   }
 
   if chart.flosses.all(floss => floss.crosses.is_empty()) { fail ChartError.no_crosses }

@@ -101,7 +101,7 @@ test "crosses stay lined up as they are in the file, or the chart is refused" (
 }
 
 test "empty lines and the spaces around a row aren't squares" {
-  chart = parse("r = red\n  r.\n\n.r\t\n")
+  chart = parse("r = red\n  r.\n\n  .r\t\n")
   expect (chart.width, chart.height) == (2, 2)
   expect chart.flosses[0].crosses == Set.of([Square { x: 0, y: 0 }, Square { x: 1, y: 1 }])
 }
@@ -120,9 +120,10 @@ test complaint {
   "a = red\na = tan" => "line 2: 'a' is already in the key"
   "a = foxy red"     => "line 1: expected a solid color such as #e8762c or tomato, but found 'foxy'"
   "a = red\naa\naaa" => "line 3: this row is 3 wide, but the first is 2"
+  "a = red\n a\na"   => "line 3: this row's indent isn't the first's. A blank square is '.'"
   "a = red\n.."      => "the chart has no crosses"
 }
 
 test "a slope that's drawn with spaces for blanks isn't stitched as an upright line" {
-  expect parse("r = red\n  r\n r \nr  ") fails :on_line(3, _)
+  expect parse("r = red\n  r\n r \nr  ") fails :on_line(3, :uneven_indent)
 }
