@@ -33,3 +33,7 @@ cmp berry.txt kept.txt
 
 # A thread count that can't be printed isn't taken for a success.
 if [ -c /dev/full ]; then exits_with 3 berry.txt berry.svg > /dev/full; fi
+
+# An SVG that's printed is the same as one that's saved, with nothing after it.
+"$PROGRAM" berry.txt /dev/stdout > printed.svg 2> printed
+cmp berry.svg printed.svg
