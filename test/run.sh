@@ -34,6 +34,14 @@ cmp berry.txt kept.txt
 # A thread count that can't be printed isn't taken for a success.
 if [ -c /dev/full ]; then exits_with 3 berry.txt berry.svg > /dev/full; fi
 
-# An SVG that's printed is the same as one that's saved, with nothing after it.
-"$PROGRAM" berry.txt /dev/stdout > printed.svg 2> printed
-cmp berry.svg printed.svg
+# However the SVG is sent to standard output, it and the thread count both arrive whole and apart.
+arrived_apart() { cmp berry.svg printed.svg; cmp counts printed; }
+ln -s /dev/stdout link.svg
+for name in /dev/stdout /dev/fd/1 link.svg; do
+  "$PROGRAM" berry.txt $name 2> printed > printed.svg
+  arrived_apart
+  "$PROGRAM" berry.txt $name 2> printed | cat > printed.svg
+  arrived_apart
+done
+"$PROGRAM" berry.txt printed.svg 2> printed > printed.svg
+arrived_apart
