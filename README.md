@@ -31,6 +31,8 @@ own thread, so charts of many thousands of crosses play slowly.
 | `--top NAME` | backslash | How the top diagonal slants: `backslash` or `slash` |
 | `--speed N` | 8 | Diagonals a second. The first thread goes at 2 or less, to show the method |
 
+If the SVG goes to standard output, as with `/dev/stdout`, the table goes to standard error.
+
 It exits with 1 for a mistake in the chart, 2 for a bad option or a chart that can't be read, and 3
 if it can't write.
 
@@ -71,7 +73,7 @@ Proved of the command:
 - It passes the six options on to the planner and the picture as they were read, and makes only
   one plan.
 - It saves to a file only after finding that it isn't the one that it read. That it touches no
-  files but CHART and SVG is checked at run time, by the limits in package.stet.
+  files but CHART, SVG and /dev/stdout is checked at run time, by the limits in package.stet.
 
 Where the proofs stop:
 - Lengths are a model, which hasn't been measured on cloth. The thread lies straight, and uses a

@@ -3,6 +3,7 @@
 import cli
 import io
 import system
+import unix { Stderr }
 import ./chart
 import ./grid { Slant }
 import ./picture
@@ -81,8 +82,18 @@ fn main() -> u8 {
     cli.invalid("needle", "--thread is too short for one cross and two tails")
   )
 
+  // This is asked first, since saving replaces the file.
+  is_printed = io.is_same_file(options.out.path(), "/dev/stdout") catch e {
+    return report_error(3, "{e}")
+  }
+
   io.save_or_print(options.out.path(), add => add(picture.svg(planned, options.speed))) catch e {
     return report_error(3, "{e}")
+  }
+
+  // The thread count would spoil an SVG that it followed.
+  if is_printed {
+    return if Stderr.write(planned.thread_count()) is :done { 0 } else { 3 }
   }
 
   io.write_stdout(planned.thread_count()) catch e { return report_error(3, "{e}") }

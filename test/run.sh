@@ -45,3 +45,6 @@ for name in /dev/stdout /dev/fd/1 link.svg; do
 done
 "$PROGRAM" berry.txt printed.svg 2> printed > printed.svg
 arrived_apart
+
+# A thread count that standard error loses isn't taken for a success either.
+if [ -c /dev/full ] && "$PROGRAM" berry.txt /dev/stdout > printed.svg 2> /dev/full; then exit 1; fi
