@@ -49,3 +49,18 @@ test "the needle goes from hole to hole on both sides, as the thread gets shorte
   expect picture.contains("red, thread 1 of 1")
     and picture.contains("Finished: 1 cross from 1 thread")
 }
+
+// Returns the font size of the first text element that says this.
+fn font_size_of(words: Str, picture: Str) -> F64 {
+  content: Html = ">{words}</text>"
+  (before, some(_)) = picture.cut_text(content.xml()) else panic("the picture doesn't say that")
+  attribute = before.split_text(`font-size="`).last() else panic("it has no font size")
+  attribute.cut('"').0.to_float() else panic("a font size is a number")
+}
+
+test "a name in capitals isn't printed over its thread count" {
+  // Chromium measures the name as 9.556 ems in Liberation Serif. It starts at 44, and the "1"
+  // at 239.
+  picture = picture_of("r = tan WARM BROWN MED\nr")
+  expect 44.0 + 9.556 * font_size_of("WARM BROWN MED", picture) < 239.0
+}
