@@ -64,3 +64,58 @@ test "a name in capitals isn't printed over its thread count" {
   picture = picture_of("r = tan WARM BROWN MED\nr")
   expect 44.0 + 9.556 * font_size_of("WARM BROWN MED", picture) < 239.0
 }
+
+// Chromium's widths for Liberation Serif, in thousandths of an em. Any font gives Japanese a whole
+// em.
+const glyphs: List<(Text, Int)> = [
+  (",.", 250),
+  ("/:ijlt", 278),
+  ("!()-Ifr", 333),
+  ("Js", 389),
+  ("?acez", 444),
+  ("#0123456789bdghknopquvxy", 500),
+  ("FPS", 556),
+  ("+<>", 564),
+  ("ELTZ", 611),
+  ("BCR", 667),
+  ("ADGHKNOQUVXYw", 722),
+  ("&m", 778),
+  ("%", 833),
+  ("M", 889),
+  ("@", 921),
+  ("W", 944),
+  ("きつね色", 1000),
+]
+
+fn drawn_width(words: Str, picture: Str) -> F64 {
+  thousandths = words.char_list().sum(symbol => {
+    // A space.
+    glyphs.first_where(glyph => glyph.0.char_list().has(symbol)).map(glyph => glyph.1) else 250
+  })
+
+  font_size_of(words, picture) * F64(thousandths) / 1000.0
+}
+
+// Uses the words in a title and a name, on a chart whose crosses each need their own thread.
+fn expect_words_fit(words: Str, threads: Int) {
+  picture = picture_of("title: {words}\nr = red {words}\n{"r......".repeat(threads)}")
+  expect 40.0 + drawn_width(words, picture) < 1600.0
+  expect 44.0 + drawn_width("{words}, thread 1 of {threads}", picture) < F64(back_left)
+
+  (_, some(key_on)) = picture.cut_text(`id="key"`) else panic("there's a key")
+  expect 44.0 + drawn_width("{words}", key_on) + drawn_width("{threads}", key_on) < 250.0
+}
+
+type Repeats = Int where 1 <= it <= 30
+
+test "a title, a name and a caption keep clear of what's beside them" (runs: [(u8, Repeats); 3]) {
+  symbols = glyphs.flat_map(glyph => glyph.0.char_list())
+  expect_words_fit(
+    runs.map(((pick, repeats)) => "{symbols[Int(pick) % symbols.size]}".repeat(repeats)).join(" "),
+    1,
+  )
+}
+
+test "a long thread count leaves less room for its name" {
+  expect_words_fit("色".repeat(20), each(10, 100, 1000))
+}
