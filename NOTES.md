@@ -25,6 +25,7 @@
 - Each length in the table is rounded up by itself, so a total can be less than its column's sum.
 - Empty lines and the spaces around a line are skipped, even inside the grid. A blank row is all `.`.
 - A grid whose rows aren't all indented alike is refused, since a space isn't a blank square.
+- A long title or name is set smaller to fit, by a guess at its width, since the viewer picks the font.
 - A chart with no crosses is refused, and so is saving the SVG over the chart.
 - The same chart and options always give the same route.
 - The upper bounds in `--help`, and a million squares on a side, only keep the arithmetic exact.

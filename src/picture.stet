@@ -1,6 +1,7 @@
 // Lays out the SVG in a video's 16:9 frame: the front, the back, the thread count beside them, and
 // the thread in the needle below.
 import markup
+import unicode
 import ./cloth { Side, paint, panel_height, panel_width }
 import ./gauge
 import ./plan { FlossPlan, Plan }
@@ -13,9 +14,19 @@ const back_left = 64 + panel_width
 const key_width = 260
 const gauge_width = 610
 
+// The viewer picks the font, so this is a generous guess at the text's width at a font size of 1.
+fn ems(text: Str) -> F64 {
+  hundredths = text.char_list().sum(symbol => {
+    is_broad = symbol is 'M' | 'W' | 'm' | 'w' | '@' | '%' | '&' or unicode.char_width(symbol) == 2
+    if is_broad { 100 } else if unicode.is_upper(symbol) { 75 } else { 57 }
+  })
+
+  F64(hundredths) / 100.0
+}
+
 // Returns a font size, up to `largest`, at which the text is about `width` wide or less.
-fn font_size_to_fit(text: Str, width: Int, largest: F64) -> F64 {
-  min(largest, 1.8 * F64(width) / F64(max(text.char_count(), 1)))
+fn font_size_to_fit(text: Str, width: F64, largest: F64) -> F64 {
+  if ems(text) * largest <= width { largest } else { width / ems(text) }
 }
 
 fn panel(side: Side, left: Int, label: Str, plan: Plan, turns: [Turn]) -> Html {
@@ -29,11 +40,13 @@ fn panel(side: Side, left: Int, label: Str, plan: Plan, turns: [Turn]) -> Html {
 
 fn key_row(part: FlossPlan, top: F64, height: F64) -> Html {
   font_size = min(21.0, 0.8 * height)
+  count = "{part.threads.size}"
+  name_width = 196.0 - ems(count) * font_size
   """
     <g transform="translate(0 {top + height / 2.0})" dominant-baseline="central">
     <circle cx="22" r="{0.55 * font_size}" fill="{paint(part.floss.color)}" stroke="#5c4a33"/>
-    <text x="44" font-size="{font_size_to_fit(part.floss.name, 165, font_size)}">{part.floss.name}</text>
-    <text x="{key_width - 10}" font-size="{font_size}" text-anchor="end">{part.threads.size}</text>
+    <text x="44" font-size="{font_size_to_fit(part.floss.name, name_width, font_size)}">{part.floss.name}</text>
+    <text x="{key_width - 10}" font-size="{font_size}" text-anchor="end">{count}</text>
     </g>
 
     """
@@ -61,7 +74,7 @@ fn status(turn: Turn, supplies: Supplies) -> Html {
   fastening = Span { start: turn.sewing().end(), length: turn.whole().end() - turn.sewing().end() }
   """
     <g class="status" display="none">{smil.show_during(turn.whole())}
-    <text x="44" y="846" font-size="{font_size_to_fit(caption, panel_width, 30.0)}">{caption}</text>
+    <text x="44" y="846" font-size="{font_size_to_fit(caption, F64(panel_width), 30.0)}">{caption}</text>
     <g transform="translate({back_left} 812)">
     <text x="4" y="10" font-size="20">Thread left</text>
     <text x="{gauge_width}" y="10" font-size="20" text-anchor="end" display="none">Fasten off{smil.show_during(fastening)}</text>
@@ -87,7 +100,7 @@ pub fn svg(plan: Plan, speed: Speed) -> Text {
     <title>{title}</title>
     <defs>{cloth.definitions}</defs>
     <rect width="1600" height="900" fill="#fbf7ee"/>
-    <text x="40" y="72" font-size="{font_size_to_fit(title, 1500, 44.0)}">{title}</text>
+    <text x="40" y="72" font-size="{font_size_to_fit(title, 1500.0, 44.0)}">{title}</text>
     {panel(:front, 40, "Front", plan, turns)}
     {panel(:back, back_left, "Back, turned over left to right", plan, turns)}
     {key(plan)}
