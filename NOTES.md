@@ -6,6 +6,12 @@
 - It doesn't say which way the top diagonal slants. It's `\` unless the stitcher asks for `/`.
 - "A thread count" is taken to mean how many lengths to cut, and not the cloth's threads to the inch.
 - It doesn't ask for the fewest threads, so the route aims to be neat and thrifty, and not optimal.
+- May a jump pass behind bare cloth, where dark floss can show through? It may, as 10 of the fox's
+  1,104 do. Forbidding it would take more threads.
+- Is an empty line inside the grid a blank row? It's skipped, so that rows can be set out in groups,
+  and a blank row is all `.`. It could be read as a blank row, or refused.
+- Should what's left of an ended thread be used again? It isn't, so the fox cuts 14.40 m to use
+  8.54 m. Using it would lower the count, but the stitcher would have to keep the ends.
 
 ## Rules that must always hold
 1. Every cross on my chart gets exactly two diagonals, in its own color, and blank squares get none.
@@ -20,11 +26,10 @@
   the grid doesn't use is listed with no threads.
 - A thread finishes every cross that it starts. One too short for a cross and two tails is refused.
 - A thread's first diagonal is sewn left to right, unless it would come up where the last went down.
-- A jump may pass behind blank squares. Running a thread under other stitches isn't planned for.
-- What's left of an ended thread isn't used again, so "To cut" is never less than "Used".
+- Running a thread under other stitches isn't planned for.
 - Each length in the table is rounded up by itself, so a total can be less than its column's sum.
-- Empty lines and the spaces around a line are skipped, even inside the grid. A blank row is all `.`.
-- A grid whose rows aren't all indented alike is refused, since a space isn't a blank square.
+- The spaces around a line are skipped, but a grid whose rows aren't all indented alike is refused.
+- A symbol is one Unicode code point, so an emoji that's made of several, such as ❤️, is refused.
 - A long title or name is set smaller to fit, by a guess at its width, since the viewer picks the font.
 - A chart with no crosses is refused, and so is saving the SVG over the chart.
 - The same chart and options always give the same route.

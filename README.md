@@ -89,5 +89,6 @@ Only tested:
   test/replay.py reads the SVG back, checks the rules above on its diagonals, and works out from
   them the table, the key, the captions, the gauge, the back and the timing. It also checks the
   tints, and where things are on the page.
+- That a title or a name keeps clear of what's beside it, by the widths of one font.
 
 No test plays the SVG in a browser.
