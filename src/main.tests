@@ -72,3 +72,36 @@ test "saves the picture, but never over the chart or for a bad chart" with scena
       and svg.ends_with("</svg>\n")
   })
 }
+
+// Runs the command on a file that holds this chart. It has to save an SVG just if it succeeds.
+fn stitch(text: Str, options: Str = "") -> CommandResult {
+  scenarios.write_file("chart", text)
+  ran = run_command("chart out.svg {options}")
+  expect (read_file("out.svg") is not none) == (ran.exit_code == 0)
+  ran
+}
+
+fn refusal(message: Str) -> CommandResult {
+  CommandResult { exit_code: 1, stderr: "needle: chart: {message}\n" }
+}
+
+test "two motifs with an empty line between them aren't stitched as one block" with scenarios {
+  message = "this line is empty, but it's between two rows. A blank row is written with '.'"
+  with_tool(() => {
+    expect stitch("r = red\nrr\n\nrr\n") == refusal("line 3: {message}")
+    expect stitch("r = red\r\n\r\nrr\r\n  \r\n\r\nrr\r\n") == refusal("line 4: {message}")
+  })
+}
+
+test "empty lines around the grid are skipped, and its blank rows are kept" with scenarios {
+  count = """
+    Color  Crosses  Threads  To cut    Used
+    red          2        2  0.90 m  0.18 m
+    Total        2        2  0.90 m  0.18 m
+
+    """
+  with_tool(() => {
+    expect stitch("\ntitle: Dots\n\nr = red\n\nr\n.\n.\n.\n.\nr\n\n  \n")
+      == CommandResult { stdout: count }
+  })
+}
