@@ -100,6 +100,46 @@ test "crosses stay lined up as they are in the file, or the chart is refused" (
   }
 }
 
+type Line = row([Bool; 2]) | empty | key | title
+
+test "rows stay as far apart as they are in the file, or the chart is refused" (lines: [Line; 6]) {
+  spaces = each("", "  ", "\t", "\u{a0}\u{3000}")
+  line_end = each("\n", "\r\n")
+
+  // `rows` and `empties` hold the numbers of those lines in the file.
+  var text = "r = red{line_end}", drawn = Set<Square>(), rows = List<Int>(), empties = List<Int>()
+  for index, line in lines {
+    match line {
+      :row(cells) => {
+        for x, is_cross in cells {
+          text.add(if is_cross { "r" } else { "." })
+          if is_cross { drawn.add(Square { x, y: rows.size }) }
+        }
+
+        rows.push(index + 2)
+      }
+      :empty => {
+        text.add(spaces)
+        empties.push(index + 2)
+      }
+      :key => text.add("{index} = tan")
+      :title => text.add("title: Gaps")
+    }
+
+    text.add(line_end)
+  }
+
+  gaps = empties.filter(empty => rows.any(row => row < empty) and rows.any(row => row > empty))
+  if gaps.first() is some(number) {
+    expect complaint(text).starts_with("line {number}: this line is empty")
+  } else if drawn.is_empty() {
+    expect parse(text) fails :no_crosses
+  } else {
+    chart = parse(text)
+    expect chart.height == rows.size and chart.flosses[0].crosses == drawn
+  }
+}
+
 test "empty lines and the spaces around a row aren't squares" {
   chart = parse("r = red\n  r.\n\n  .r\t\n")
   expect (chart.width, chart.height) == (2, 2)
