@@ -8,8 +8,6 @@
 - It doesn't ask for the fewest threads, so the route aims to be neat and thrifty, and not optimal.
 - May a jump pass behind bare cloth, where dark floss can show through? It may, as 10 of the fox's
   1,104 do. Forbidding it would take more threads.
-- Is an empty line inside the grid a blank row? It's skipped, so that rows can be set out in groups,
-  and a blank row is all `.`. It could be read as a blank row, or refused.
 - Should what's left of an ended thread be used again? It isn't, so the fox cuts 14.40 m to use
   8.54 m. Using it would lower the count, but the stitcher would have to keep the ends.
 
@@ -20,6 +18,7 @@
 4. No thread runs out: there's always enough left to fasten it off.
 5. No jump behind the cloth is longer than I allowed.
 6. The picture and the thread count both show the route that was planned, on the front and the back.
+7. A chart is stitched in the shape that its file shows, or it's refused.
 
 ## Other rules
 - Colors are stitched in the key's order, and each is finished before the next begins. A color that
@@ -29,6 +28,7 @@
 - Running a thread under other stitches isn't planned for.
 - Each length in the table is rounded up by itself, so a total can be less than its column's sum.
 - The spaces around a line are skipped, but a grid whose rows aren't all indented alike is refused.
+- A title or a line of the key may stand between two rows. It isn't a row, and leaves no gap.
 - A symbol is one Unicode code point, so an emoji that's made of several, such as ❤️, is refused.
 - A long title or name is set smaller to fit, by a guess at its width, since the viewer picks the font.
 - A chart with no crosses is refused, and so is saving the SVG over the chart.

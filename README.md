@@ -41,6 +41,10 @@ if it can't write.
 A chart is a text file with an optional title, a key, and rows of equal width. A line of the key has
 a one-character symbol, ` = `, a CSS color and an optional name. A `.` is a blank square.
 
+A blank row is written with `.` too. An empty line, or a line of only spaces, might mean a blank row
+or only spacing, so a chart that has one anywhere between its first row and its last is refused.
+Empty lines before the first row and after the last are skipped.
+
 ```text
 title: Berry
 
@@ -83,7 +87,8 @@ Where the proofs stop:
   numbers. Nothing is proved of the table's text or the SVG.
 
 Only tested:
-- Reading the chart and the options. Generated charts read back as they were drawn.
+- Reading the chart and the options. Generated charts read back as they were drawn, or are refused
+  for an empty line or an uneven indent in the grid.
 - That routes are neat and thrifty, and the same on every run.
 - That the table and the SVG are written without a crash, and show the planned route.
   test/replay.py reads the SVG back, checks the rules above on its diagonals, and works out from

@@ -18,6 +18,7 @@ pub type Mistake =
   | unknown_symbol(Char)
   | uneven_row(width: Int, expected: Int)
   | uneven_indent
+  | empty_line
   | too_large
 
 pub type ChartError = on_line(Int, Mistake) | no_crosses
@@ -30,6 +31,8 @@ fn Mistake.message(self) -> Text {
     :unknown_symbol(symbol) => "'{symbol}' isn't in the key above this row"
     :uneven_row(width, expected) => "this row is {width} wide, but the first is {expected}"
     :uneven_indent => "this row's indent isn't the first's. A blank square is '{blank}'"
+    :empty_line =>
+      "this line is empty, but it's between two rows. A blank row is written with '{blank}'"
     :too_large => "a chart can't be more than {max_side.with_commas()} squares on a side"
   }
 }
@@ -95,9 +98,20 @@ fn Chart.add_line(edit self, untrimmed: Str, edit grid_indent: Text) {
 
 pub fn parse(text: Str) -> Chart {
   var chart = Chart {}, grid_indent = ""
+  var gap_line: Int? = none  // The number of the first empty line that's below a row.
   for index, line in text.trim_prefix("\u{feff}").lines() {
+    rows_above = chart.height
     chart.add_line(line, edit grid_indent) catch mistake {
       fail ChartError.on_line(index + 1, mistake)
+    }
+
+    // An empty line inside the grid might be a blank row or only spacing, so it's refused.
+    if chart.height > rows_above and gap_line is some(number) {
+      fail ChartError.on_line(number, :empty_line)
+    }
+
+    if rows_above > 0 and gap_line is none and unicode.trim(line).is_empty() {
+      gap_line = index + 1
     }
   }
 

@@ -140,8 +140,8 @@ test "rows stay as far apart as they are in the file, or the chart is refused" (
   }
 }
 
-test "empty lines and the spaces around a row aren't squares" {
-  chart = parse("r = red\n  r.\n\n  .r\t\n")
+test "empty lines around the grid and the spaces around a row aren't squares" {
+  chart = parse("r = red\n\n  r.\n  .r\t\n\n")
   expect (chart.width, chart.height) == (2, 2)
   expect chart.flosses[0].crosses == Set.of([Square { x: 0, y: 0 }, Square { x: 1, y: 1 }])
 }
