@@ -105,3 +105,39 @@ test "empty lines around the grid are skipped, and its blank rows are kept" with
       == CommandResult { stdout: count }
   })
 }
+
+test "the fox's total is what its column adds to" with scenarios {
+  with_tool(() => {
+    expect stitch(fox).stdout.ends_with("Total           568       32  14.40 m  8.57 m\n")
+  })
+}
+
+test "the total adds up lengths that were each rounded up" with scenarios {
+  count = """
+    Color  Crosses  Threads  To cut    Used
+    red          1        1  0.21 m  0.06 m
+    blue         1        1  0.21 m  0.06 m
+    tan          1        1  0.21 m  0.06 m
+    Total        3        3  0.63 m  0.18 m
+
+    """
+  with_tool(() => {
+    expect stitch("a = red\nb = blue\nc = tan\nabc\n", "--thread 20.3 --tail 2.1")
+      == CommandResult { stdout: count }
+  })
+}
+
+test "an unused color adds nothing to the total" with scenarios {
+  count = """
+    Color  Crosses  Threads  To cut    Used
+    red          1        1  0.45 m  0.10 m
+    green        0        0  0.00 m  0.00 m
+    blue         1        1  0.45 m  0.10 m
+    Total        2        2  0.90 m  0.20 m
+
+    """
+  with_tool(() => {
+    expect stitch("a = red\nu = green\nb = blue\nab\n", "--count 11")
+      == CommandResult { stdout: count }
+  })
+}
