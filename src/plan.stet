@@ -91,6 +91,17 @@ type Meters = Decimal(2)
 // The numbers in one row of the thread count.
 data Tally { crosses: Int, threads: Int, to_cut: Meters, used: Meters }
 
+// The numbers in the thread count: a row for each color, and the Total row.
+type Figures { colors: List<Tally>, total: Tally }
+  // Whoever adds up a column gets the figure at its foot.
+  claim @total.crosses == @colors.sum(row => row.crosses)
+  claim @total.threads == @colors.sum(row => row.threads)
+  claim @total.to_cut.units == @colors.sum(row => row.to_cut.units)
+  claim @total.used.units == @colors.sum(row => row.used.units)
+
+  // A kit that's packed by "To cut" is never short.
+  claim @total.used <= @total.to_cut and every row in @colors { row.used <= row.to_cut }
+
 // Rounds up to a centimeter.
 fn meters(millimeters: Int) -> Meters { Meters.units(millimeters.ceil_div(10)) }
 
@@ -148,6 +159,12 @@ fn tally(flosses: [FlossPlan], supplies: Supplies) -> Tally {
   }
 }
 
+fn Plan.figures(self) -> Figures {
+  var colors = List<Tally>()
+  for index in 0..@flosses.size { colors.push(tally(@flosses[index..index + 1], @supplies)) }
+  Figures { colors, total: tally(@flosses, @supplies) }
+}
+
 fn Tally.row(self, name: Str) -> List<Text> {
   [name, "{@crosses}", "{@threads}", "{@to_cut} m", "{@used} m"]
 }
@@ -155,10 +172,8 @@ fn Tally.row(self, name: Str) -> List<Text> {
 // Returns a table of how many threads to cut of each color.
 pub fn Plan.thread_count(self) -> Text {
   var rows: List<List<Text>> = [["Color", "Crosses", "Threads", "To cut", "Used"]]
-  for index, part in @flosses {
-    rows.push(tally(@flosses[index..index + 1], @supplies).row(part.floss.name))
-  }
-
-  rows.push(tally(@flosses, @supplies).row("Total"))
+  figures = @figures()
+  for index, part in @flosses { rows.push(figures.colors[index].row(part.floss.name)) }
+  rows.push(figures.total.row("Total"))
   unicode.format_table(rows, [:left, :right, :right, :right, :right])
 }

@@ -17,6 +17,41 @@ test "the thread count adds up every stitch, jump and tail, and lists an unused 
     """
 }
 
+type Cell = blank | red | green | blue
+type SpareMillimeters = Int where 0 <= it <= 500
+type TailMillimeters = Int where 0 <= it <= 60
+type Count = Int where 6 <= it <= 40
+
+// Returns the four figures in a row of the table, with its lengths in centimeters.
+fn figures_printed(row: Str) -> List<Int> {
+  row.replace(".", "").words().filter_map(word => word.to_int())
+}
+
+test "the table adds up as it's printed, and never has less to cut than is used" (
+  cells: [[Cell; 5]; 4],
+  spare: SpareMillimeters,
+  tail: TailMillimeters,
+  count: Count,
+) {
+  var text = "r = red\ng = green\nb = blue\nr...."
+  for row in cells {
+    text.add("\n" + row.map(cell => [".", "r", "g", "b"][Int(cell)]).join(""))
+  }
+
+  // A cross takes 20 mm of the coarsest cloth here.
+  given = Supplies {
+    thread: supplies.Centimeters.units(20 + spare + 2 * tail),
+    tail: supplies.Centimeters.units(tail),
+    count,
+  }
+
+  planned = make(chart.parse(text), given, 2, :backslash) else panic("a cross fits")
+  rows = planned.thread_count().lines()[1..].map(row => figures_printed(row))
+  expect rows.size == 4
+  expect rows[3] == List.filled_by(4, column => rows[..3].sum(row => row[column]))
+  expect rows.all(row => row[2] >= row[3])
+}
+
 const fox: Str = embed "../charts/fox.txt"
 
 // Returns the holes that the needle goes down and then comes straight back up through.

@@ -277,19 +277,23 @@ def check_timing(root, threads, options):
 
 
 def check_table(table, threads, rows, options):
-    def meters(millimeters):
-        return "{}.{:02} m".format(*divmod(math.ceil(Fraction(millimeters, 10)), 100))
+    def centimeters(millimeters):
+        return math.ceil(Fraction(millimeters, 10))
 
-    def line(name, symbols):
-        crosses = sum(row.count(symbol) for row in rows for symbol in symbols)
-        cut = [thread for thread in threads if thread.color in map(COLORS.get, symbols)]
+    def figures(symbol):
+        crosses = sum(row.count(symbol) for row in rows)
+        cut = [thread for thread in threads if thread.color == COLORS[symbol]]
         used = sum(sum(thread.lengths) + 2 * options.tail_mm for thread in cut)
-        return [name, str(crosses), str(len(cut)), meters(len(cut) * options.thread_mm), meters(used)]
+        return [crosses, len(cut), centimeters(len(cut) * options.thread_mm), centimeters(used)]
 
+    def line(name, crosses, cut, *lengths):
+        return [name, str(crosses), str(cut), *("{}.{:02} m".format(*divmod(cm, 100)) for cm in lengths)]
+
+    colors = {symbol: figures(symbol) for symbol in COLORS}
     assert [re.split("  +", each) for each in table.splitlines()] == [
         ["Color", "Crosses", "Threads", "To cut", "Used"],
-        *(line(f"Floss {symbol}", [symbol]) for symbol in COLORS),
-        line("Total", COLORS),
+        *(line(f"Floss {symbol}", *colors[symbol]) for symbol in COLORS),
+        line("Total", *map(sum, zip(*colors.values()))),
     ]
 
 
