@@ -9,7 +9,7 @@
 - May a jump pass behind bare cloth, where dark floss can show through? It may, as 10 of the fox's
   1,104 do. Forbidding it would take more threads.
 - Should what's left of an ended thread be used again? It isn't, so the fox cuts 14.40 m to use
-  8.54 m. Using it would lower the count, but the stitcher would have to keep the ends.
+  8.57 m. Using it would lower the count, but the stitcher would have to keep the ends.
 
 ## Rules that must always hold
 1. Every cross on my chart gets exactly two diagonals, in its own color, and blank squares get none.
@@ -19,6 +19,8 @@
 5. No jump behind the cloth is longer than I allowed.
 6. The picture and the thread count both show the route that was planned, on the front and the back.
 7. A chart is stitched in the shape that its file shows, or it's refused.
+8. Every figure in the Total row is the sum of its column.
+9. "To cut" is never less than "Used", in any row.
 
 ## Other rules
 - Colors are stitched in the key's order, and each is finished before the next begins. A color that
@@ -26,7 +28,6 @@
 - A thread finishes every cross that it starts. One too short for a cross and two tails is refused.
 - A thread's first diagonal is sewn left to right, unless it would come up where the last went down.
 - Running a thread under other stitches isn't planned for.
-- Each length in the table is rounded up by itself, so a total can be less than its column's sum.
 - The spaces around a line are skipped, but a grid whose rows aren't all indented alike is refused.
 - A title or a line of the key may stand between two rows. It isn't a row, and leaves no gap.
 - A symbol is one Unicode code point, so an emoji that's made of several, such as ❤️, is refused.

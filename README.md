@@ -15,8 +15,10 @@ Snow            116        6   2.70 m  1.69 m
 Bark             46        7   3.15 m  1.05 m
 Moss             36        1   0.45 m  0.45 m
 Gold              6        2   0.90 m  0.22 m
-Total           568       32  14.40 m  8.54 m
+Total           568       32  14.40 m  8.57 m
 ```
+
+Each color's lengths are rounded up to a centimeter, and the Total row adds up the figures above it.
 
 Open the SVG in a browser. It's 16:9 and plays once, ready for a screen recorder. A viewer that
 doesn't animate shows the finished piece. Each cross adds about 1 KB, or up to 3 KB if it needs its
@@ -69,8 +71,10 @@ Proved of every route that's planned, for any chart and options:
 - Otherwise planning finishes with a route, and doesn't crash, unless memory runs out.
 
 Proved of what's worked out from the route:
-- The numbers for a row of the thread count are the crosses, the threads, their length as cut and
-  the length used, with each length rounded up to a centimeter. "To cut" is never less than "Used".
+- The numbers for a color's row of the thread count are its crosses, its threads, their length as
+  cut and the length used, with each length rounded up to a centimeter.
+- Each number for the Total row is the sum of its column. "To cut" is never less than "Used", in any
+  row.
 - The gauge's readings count each stitch, jump and tail at its length, rounded down to a millimeter.
 
 Proved of the command:

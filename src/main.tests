@@ -15,7 +15,7 @@ test "prints a thread count for each color" with scenarios {
     Color  Crosses  Threads  To cut    Used
     Berry        3        3  0.29 m  0.27 m
     Leaf         1        1  0.10 m  0.09 m
-    Total        4        4  0.38 m  0.36 m
+    Total        4        4  0.39 m  0.36 m
 
     """
   with_tool(() => {

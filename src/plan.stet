@@ -99,7 +99,7 @@ type Figures { colors: List<Tally>, total: Tally }
   claim @total.to_cut.units == @colors.sum(row => row.to_cut.units)
   claim @total.used.units == @colors.sum(row => row.used.units)
 
-  // A kit that's packed by "To cut" is never short.
+  // No row has less to cut than is used.
   claim @total.used <= @total.to_cut and every row in @colors { row.used <= row.to_cut }
 
 // Rounds up to a centimeter.
@@ -119,27 +119,13 @@ proof fn threads_add_up(threads: [Thread], supplies: Supplies) {
   if threads.size > 0 { threads_add_up(threads[..threads.size - 1], supplies) }
 }
 
-proof fn flosses_add_up(flosses: [FlossPlan], supplies: Supplies) {
-  require no_thread_runs_out(flosses, supplies)
-
-  spec between_tails = supplies.thread.units - 2 * supplies.tail.units
-  spec stitched = flosses.sum(part => length_stitched(part.threads))
-  claim flosses.sum(part => part.threads.sum(thread => thread.used)) == stitched
-  claim supplies.is_enough(flosses.sum(part => part.threads.size) * between_tails, stitched)
-
-  if flosses.last() is some(last) {
-    flosses_add_up(flosses[..flosses.size - 1], supplies)
-    threads_add_up(last.threads, supplies)
-  }
-}
-
-fn tally(flosses: [FlossPlan], supplies: Supplies) -> Tally {
-  proved require no_thread_runs_out(flosses, supplies)
-  claim result.crosses == flosses.sum(part => part.floss.crosses.size)
-  claim result.threads == flosses.sum(part => part.threads.size)
+fn tally(part: FlossPlan, supplies: Supplies) -> Tally {
+  proved require every thread in part.threads { supplies.fits(length_of(thread.stitches)) }
+  claim result.crosses == part.floss.crosses.size
+  claim result.threads == part.threads.size
 
   // Each length is the least number of centimeters that's enough.
-  spec stitched = flosses.sum(part => length_stitched(part.threads))
+  spec stitched = length_stitched(part.threads)
   spec used_between_tails = 10 * result.used.units - 2 * supplies.tail.units * result.threads
   claim 0 <= 10 * result.to_cut.units - result.threads * supplies.thread.units < 10
   claim supplies.is_enough(used_between_tails, stitched)
@@ -148,11 +134,11 @@ fn tally(flosses: [FlossPlan], supplies: Supplies) -> Tally {
   // A kit that's packed by "To cut" is never short.
   claim result.used <= result.to_cut
 
-  proof flosses_add_up(flosses, supplies)
-  threads = flosses.sum(part => part.threads.size)
-  stitched_length = flosses.sum(part => part.threads.sum(thread => thread.used))
+  proof threads_add_up(part.threads, supplies)
+  threads = part.threads.size
+  stitched_length = part.threads.sum(thread => thread.used)
   Tally {
-    crosses: flosses.sum(part => part.floss.crosses.size),
+    crosses: part.floss.crosses.size,
     threads,
     to_cut: meters(threads * supplies.thread.units),
     used: meters(supplies.millimeters_used(threads, stitched_length)),
@@ -160,9 +146,18 @@ fn tally(flosses: [FlossPlan], supplies: Supplies) -> Tally {
 }
 
 fn Plan.figures(self) -> Figures {
-  var colors = List<Tally>()
-  for index in 0..@flosses.size { colors.push(tally(@flosses[index..index + 1], @supplies)) }
-  Figures { colors, total: tally(@flosses, @supplies) }
+  claim result.colors.size == @flosses.size
+  claim every i, part in @flosses { result.colors[i] == tally(part, @supplies) }
+
+  colors = @flosses.map(part => tally(part, @supplies))
+  total = Tally {
+    crosses: colors.sum(row => row.crosses),
+    threads: colors.sum(row => row.threads),
+    to_cut: Meters.units(colors.sum(row => row.to_cut.units)),
+    used: Meters.units(colors.sum(row => row.used.units)),
+  }
+
+  Figures { colors, total }
 }
 
 fn Tally.row(self, name: Str) -> List<Text> {
