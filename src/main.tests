@@ -141,3 +141,32 @@ test "an unused color adds nothing to the total" with scenarios {
       == CommandResult { stdout: count }
   })
 }
+
+test "a slip in the key gets a hint" with scenarios {
+  hint = "A line of the key is written as 'SYMBOL = COLOR'"
+  with_tool(() => {
+    expect stitch("r=red\nrr\n") == refusal("line 1: 'r' isn't in the key above this row. {hint}")
+  })
+}
+
+test "a slip in the title gets a hint" with scenarios {
+  title = each("title:Fox", "Title: Fox", "title:", "Title:Fox=Kit")
+  hint = "A title is written as 'title: NAME'"
+  with_tool(() => {
+    expect stitch("{title}\nr = red\nrr\n")
+      == refusal("line 1: '{title[..1]}' isn't in the key above this row. {hint}")
+  })
+}
+
+test "'=' and ':' are good symbols" with scenarios {
+  count = """
+    Color  Crosses  Threads  To cut    Used
+    red          1        1  0.45 m  0.09 m
+    blue         1        1  0.45 m  0.09 m
+    Total        2        2  0.90 m  0.18 m
+
+    """
+  with_tool(() => {
+    expect stitch("= = red\n: = blue\n:=\n") == CommandResult { stdout: count }
+  })
+}
