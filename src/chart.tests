@@ -167,3 +167,38 @@ test complaint {
 test "a slope that's drawn with spaces for blanks isn't stitched as an upright line" {
   expect parse("r = red\n  r\n r \nr  ") fails :on_line(3, :uneven_indent)
 }
+
+test "a line with an unknown symbol gets the hint that fits it, or none" (capitals: [Bool; 6]) {
+  title_hint = ". A title is written as 'title: NAME'"
+  key_hint = ". A line of the key is written as 'SYMBOL = COLOR'"
+  (spelling, hint) = each(
+    ("title:", title_hint),
+    ("title:\tFox", title_hint),
+    ("title:Fox=Kit", title_hint),
+    ("title=Fox", key_hint),
+    ("xtitle:=", key_hint),
+    ("♥= red", key_hint),
+    ("x =", key_hint),
+    ("=", key_hint),
+    ("title", ""),
+    ("title :Fox", ""),
+    ("xtitle:Fox", ""),
+    ("♥♥:", ""),
+  )
+
+  var line = ""
+  for index, symbol in spelling.char_list() {
+    line.add(if capitals[index % 6] { "{symbol}".upper_ascii() } else { "{symbol}" })
+  }
+
+  // An empty line above the slip isn't blamed for it, even below the grid.
+  indent = each("", "  ")
+  above = each("", "{indent}rr")
+  expect complaint("r = red\n{above}\n\n{indent}{line}")
+    == "line 4: '{line.char_list()[0]}' isn't in the key above this row{hint}"
+}
+
+test "a row that looks like a slip is read, if its symbols are in the key" {
+  key = "tile:=".char_list().map(symbol => "{symbol} = red\n").join("")
+  expect parse("{key}title:\nt=tile").height == 2
+}
