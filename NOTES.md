@@ -30,6 +30,8 @@
 - Running a thread under other stitches isn't planned for.
 - The spaces around a line are skipped, but a grid whose rows aren't all indented alike is refused.
 - A title or a line of the key may stand between two rows. It isn't a row, and leaves no gap.
+- A line that's refused for a symbol that isn't in the key gets a hint: how a title is written, if
+  it begins with `title:` in any capitals after its indent, or else how a key is, if it has a `=`.
 - A symbol is one Unicode code point, so an emoji that's made of several, such as ❤️, is refused.
 - A long title or name is set smaller to fit, by a guess at its width, since the viewer picks the font.
 - A chart with no crosses is refused, and so is saving the SVG over the chart.

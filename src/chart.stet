@@ -11,11 +11,17 @@ pub data Floss { symbol: Char, name: Text, color: Color, crosses: Set<Square> = 
 // The flosses are in the key's order, which is the order that they're stitched in.
 pub data Chart { title: Text = "", width: Int = 0, height: Int = 0, flosses: List<Floss> = [] }
 
+// What a line that was read as a row may have been meant as.
+pub table Hint | message: Str {
+  title        | "A title is written as 'title: NAME'"
+  key          | "A line of the key is written as 'SYMBOL = COLOR'"
+}
+
 pub type Mistake =
   | bad_symbol
   | repeated_symbol(Char)
   | bad_color(Text)
-  | unknown_symbol(Char)
+  | unknown_symbol(Char, Hint?)
   | uneven_row(width: Int, expected: Int)
   | uneven_indent
   | empty_line
@@ -28,7 +34,10 @@ fn Mistake.message(self) -> Text {
     :bad_symbol => "a color's symbol has to be one character, other than '{blank}'"
     :repeated_symbol(symbol) => "'{symbol}' is already in the key"
     :bad_color(word) => "expected a solid color such as #e8762c or tomato, but found '{word}'"
-    :unknown_symbol(symbol) => "'{symbol}' isn't in the key above this row"
+    :unknown_symbol(symbol, hint) => {
+      problem = "'{symbol}' isn't in the key above this row"
+      if hint is some(advice) { "{problem}. {advice.message}" } else { problem }
+    }
     :uneven_row(width, expected) => "this row is {width} wide, but the first is {expected}"
     :uneven_indent => "this row's indent isn't the first's. A blank square is '{blank}'"
     :empty_line =>
@@ -64,14 +73,19 @@ fn Chart.add_floss(edit self, symbol_text: Str, description: Str) {
   @flosses.push(Floss { symbol, name: if name.is_empty() { word } else { name }, color })
 }
 
+fn hint_for(row: Str) -> Hint? {
+  if row.lower_ascii().starts_with("title:") { return :title }
+  if row.has('=') { :key } else { none }
+}
+
 fn Chart.add_row(edit self, row: Str) {
   symbols = row.char_list()
   y = SquareIndex.of(@height) else fail Mistake.too_large
   for column, symbol in symbols {
     x = SquareIndex.of(column) else fail Mistake.too_large
     if symbol == blank { continue }
-    edit floss =
-      @flosses.first_where(floss => floss.symbol == symbol) else fail Mistake.unknown_symbol(symbol)
+    edit floss = @flosses.first_where(floss => floss.symbol == symbol)
+      else fail Mistake.unknown_symbol(symbol, hint_for(row))
     floss.crosses.add(Square { x, y })
   }
 

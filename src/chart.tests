@@ -26,7 +26,7 @@ expect parse(". = red") fails :on_line(1, :bad_symbol)
 expect parse("a = red\na = blue") fails :on_line(2, :repeated_symbol('a'))
 expect parse("a = foxy") fails :on_line(1, :bad_color("foxy"))
 expect parse("a = #ff000080") fails :on_line(1, :bad_color("#ff000080"))
-expect parse("a = red\n\nab") fails :on_line(3, :unknown_symbol('b'))
+expect parse("a = red\n\nab") fails :on_line(3, :unknown_symbol('b', none))
 expect parse("a = red\naa\na") fails :on_line(3, :uneven_row(1, 2))
 expect parse("a = red\n..") fails :no_crosses
 expect parse("") fails :no_crosses
