@@ -1,15 +1,7 @@
 # Notes
 
 ## Open questions about the spec
-- It gives no units. The thread is taken in centimeters, as it's cut, and the jump in squares of the
-  chart, as it's counted. The cloth's count joins the two.
-- It doesn't say which way the top diagonal slants. It's `\` unless the stitcher asks for `/`.
-- "A thread count" is taken to mean how many lengths to cut, and not the cloth's threads to the inch.
-- It doesn't ask for the fewest threads, so the route aims to be neat and thrifty, and not optimal.
-- May a jump pass behind bare cloth, where dark floss can show through? It may, as 10 of the fox's
-  1,104 do. Forbidding it would take more threads.
-- Should what's left of an ended thread be used again? It isn't, so the fox cuts 14.40 m to use
-  8.57 m. Using it would lower the count, but the stitcher would have to keep the ends.
+None.
 
 ## Rules that must always hold
 1. Every cross on my chart gets exactly two diagonals, in its own color, and blank squares get none.
@@ -23,6 +15,11 @@
 9. "To cut" is never less than "Used", in any row.
 
 ## Other rules
+- Thread is in centimeters, as it's cut, and jumps are in squares. The cloth's count joins the two.
+- The top diagonal is `\` unless the stitcher asks for `/`.
+- The thread count is of lengths to cut. Each thread is newly cut, and what's left isn't used again.
+- The route is neat and thrifty, and need not be the best possible.
+- A jump may pass behind bare cloth, since `--jump` is the stitcher's limit on that.
 - Colors are stitched in the key's order, and each is finished before the next begins. A color that
   the grid doesn't use is listed with no threads.
 - A thread finishes every cross that it starts. One too short for a cross and two tails is refused.
