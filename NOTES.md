@@ -13,6 +13,8 @@ None.
 7. A chart is stitched in the shape that its file shows, or it's refused.
 8. Every figure in the Total row is the sum of its column.
 9. "To cut" is never less than "Used", in any row.
+10. Every backstitch on my chart is sewn exactly once, in its own color, after the last cross, and no
+    other is sewn. Rules 3 to 6 hold for backstitch too.
 
 ## Other rules
 - Thread is in centimeters, as it's cut, and jumps are in squares. The cloth's count joins the two.
@@ -20,17 +22,30 @@ None.
 - The thread count is of lengths to cut. Each thread is newly cut, and what's left isn't used again.
 - The route is neat and thrifty, and need not be the best possible.
 - A jump may pass behind bare cloth, since `--jump` is the stitcher's limit on that.
-- Colors are stitched in the key's order, and each is finished before the next begins. A color that
-  the grid doesn't use is listed with no threads.
-- A thread finishes every cross that it starts. One too short for a cross and two tails is refused.
+- Colors are stitched in the key's order, first for their crosses and then again for their
+  backstitch. A color that has neither is listed with no threads.
+- A thread finishes every cross that it starts. One too short for a cross and two tails is refused,
+  even if the chart has only backstitch. So is one too short for the longest backstitch and two tails.
 - A thread's first diagonal is sewn left to right, unless it would come up where the last went down.
+- A thread isn't ended while it could go on to another backstitch of its color. That outranks working
+  a line from end to end, so a thread joins a line in the middle if it can't reach an end.
+- A line may be worked from either end. A backstitch is sewn the other way round if coming up one
+  stitch ahead would take too long a jump, too much thread, or the hole that the needle just went down.
+- A new thread carries on with the line that the last one was on, or else starts the chart's first
+  line that isn't finished.
 - Running a thread under other stitches isn't planned for.
 - The spaces around a line are skipped, but a grid whose rows aren't all indented alike is refused.
-- A title or a line of the key may stand between two rows. It isn't a row, and leaves no gap.
+- A title, a line of the key or a line of backstitch may stand between two rows. It isn't a row, and
+  leaves no gap.
+- A hole's column and row are plain digits, with no sign, and no space around the comma.
+- A hole that's off the grid, or a stitch in two colors, is reported only once the rest of the chart
+  has been read, since the grid may come later.
 - A line that's refused for a symbol that isn't in the key gets a hint: how a title is written, if
   it begins with `title:` in any capitals after its indent, or else how a key is, if it has a `=`.
 - A symbol is one Unicode code point, so an emoji that's made of several, such as ❤️, is refused.
 - A long title or name is set smaller to fit, by a guess at its width, since the viewer picks the font.
-- A chart with no crosses is refused, and so is saving the SVG over the chart.
+- A chart with neither crosses nor backstitch is refused, and so is saving the SVG over the chart.
+- A caption's "of 9" and the key count a color's threads of both kinds, during its crosses too.
+- The closing words of a chart with only backstitch begin "Finished: 0 crosses and".
 - The same chart and options always give the same route.
 - The upper bounds in `--help`, and a million squares on a side, only keep the arithmetic exact.
