@@ -13,7 +13,7 @@ spec fn is_left_after(left: Int, length: Int, supplies: Supplies) -> Bool {
 spec fn shows_stitch(left: [Int], stitches: [Stitch], index: Int, supplies: Supplies) -> Bool {
   if index < 0 or index >= stitches.size or 2 * index + 2 >= left.size { return false }
   sewn = length_of(stitches[..index + 1])
-  is_left_after(left[2 * index + 1], sewn - stitch_length, supplies)
+  is_left_after(left[2 * index + 1], sewn - stitch_length(stitches[index]), supplies)
     and is_left_after(left[2 * index + 2], sewn, supplies)
 }
 
@@ -36,7 +36,7 @@ pub fn millimeters_left(thread: Thread, supplies: Supplies) -> List<Int> {
     invariant left.size == min(2 * index + 2, last) and left[0] == whole
     invariant stitched
       == if index < stitches.size {
-        length_of(stitches[..index + 1]) - stitch_length
+        length_of(stitches[..index + 1]) - stitch_length(stitches[index])
       } else {
         length_of(stitches)
       }
@@ -44,7 +44,7 @@ pub fn millimeters_left(thread: Thread, supplies: Supplies) -> List<Int> {
     invariant is_left_after(left[left.size - 1], stitched, supplies)
     invariant every i in 0..index { shows_stitch(left, stitches, i, supplies) }
 
-    stitched += stitch_length
+    stitched += stitch_length(stitch)
     left.push(whole - tail - supplies.millimeters(stitched))
     if thread.stitches.get(index + 1) is some(next) {
       stitched += jump_length(stitch, next)

@@ -38,15 +38,54 @@ pub table Slant | opposite: Slant {
   backslash     | :slash
 }
 
-// One diagonal on the front of the cloth, sewn from left to right or from right to left.
-pub data Stitch { square: Square, slant: Slant, is_rightward: Bool }
+// Where a backstitch lies, whichever way it's sewn. An upright one has its top end as `left`.
+pub data Segment { left: Hole, right: Hole }
+  where left.x < right.x or (left.x == right.x and left.y < right.y)
+
+pub fn Segment.between(one: Hole, other: Hole) -> Segment {
+  require one != other
+
+  if (one.x, one.y) < (other.x, other.y) {
+    Segment { left: one, right: other }
+  } else {
+    Segment { left: other, right: one }
+  }
+}
+
+// Splits a straight line at every hole that it passes exactly through, starting at `from`.
+pub fn segments_along(from: Hole, to: Hole) -> List<Segment> {
+  require from != to
+
+  count = (to.x - from.x).gcd(to.y - from.y)
+  (across, down) = ((to.x - from.x) / count, (to.y - from.y) / count)
+  holes = List.filled_by(count + 1, i => Hole { x: from.x + i * across, y: from.y + i * down })
+  List.filled_by(count, i => Segment.between(holes[i], holes[i + 1]))
+}
+
+// A backstitch is never one of a cross's diagonals, even if it joins the same two holes.
+pub type Stroke = diagonal(Square, Slant) | backstitch(Segment)
+
+// One stitch on the front of the cloth, sewn from left to right or from right to left.
+pub data Stitch { stroke: Stroke, is_rightward: Bool }
 
 fn Stitch.left_end(self) -> Hole {
-  Hole { x: @square.x, y: if @slant == :slash { @square.y + 1 } else { @square.y } }
+  match @stroke {
+    :diagonal(square, slant) => Hole {
+      x: square.x,
+      y: if slant == :slash { square.y + 1 } else { square.y },
+    }
+    :backstitch(segment) => segment.left
+  }
 }
 
 fn Stitch.right_end(self) -> Hole {
-  Hole { x: @square.x + 1, y: if @slant == :slash { @square.y } else { @square.y + 1 } }
+  match @stroke {
+    :diagonal(square, slant) => Hole {
+      x: square.x + 1,
+      y: if slant == :slash { square.y } else { square.y + 1 },
+    }
+    :backstitch(segment) => segment.right
+  }
 }
 
 // The hole that the needle comes up through.
@@ -59,11 +98,22 @@ pub fn Stitch.down(self) -> Hole {
   if @is_rightward { @right_end() } else { @left_end() }
 }
 
-// The needle goes between opposite corners of the stitch's square, and slants as the stitch says.
-pub proof fn stitch_is_a_diagonal(stitch: Stitch) {
+// The needle goes between opposite corners of a diagonal's square, and slants as the stitch says.
+pub proof fn stitch_is_a_diagonal(square: Square, slant: Slant, is_rightward: Bool) {
+  spec stitch = Stitch { stroke: :diagonal(square, slant), is_rightward }
   spec up = stitch.up()
   spec down = stitch.down()
-  claim min(up.x, down.x) == stitch.square.x and max(up.x, down.x) == stitch.square.x + 1
-  claim min(up.y, down.y) == stitch.square.y and max(up.y, down.y) == stitch.square.y + 1
-  claim (stitch.slant == :backslash) == ((up.x < down.x) == (up.y < down.y))
+  claim min(up.x, down.x) == square.x and max(up.x, down.x) == square.x + 1
+  claim min(up.y, down.y) == square.y and max(up.y, down.y) == square.y + 1
+  claim (slant == :backslash) == ((up.x < down.x) == (up.y < down.y))
+}
+
+// The needle goes between the two holes that a backstitch was given, in one order or the other.
+pub proof fn backstitch_joins_its_holes(one: Hole, other: Hole, is_rightward: Bool) {
+  require one != other
+
+  spec stitch = Stitch { stroke: :backstitch(Segment.between(one, other)), is_rightward }
+  claim (stitch.up() == one and stitch.down() == other)
+    or (stitch.up() == other and stitch.down() == one)
+  claim Segment.between(one, other) == Segment.between(other, one)
 }

@@ -5,16 +5,20 @@ import ./grid { Slant, Square, Stitch }
 pub spec fn layers_on(square: Square, stitches: [Stitch]) -> [Slant] {
   last = stitches.last() else return []
   below = layers_on(square, stitches[..stitches.size - 1])
-  if last.square == square { below + [last.slant] } else { below }
+  if last.stroke is :diagonal(on, slant) and on == square { below + [slant] } else { below }
 }
 
 pub spec fn whole_cross(top: Slant) -> [Slant] {
   if top == :backslash { [:slash, :backslash] } else { [:backslash, :slash] }
 }
 
-// Whether there's a stitch, and each square that has one has a whole cross.
+pub spec fn are_diagonals(stitches: [Stitch]) -> Bool {
+  every stitch in stitches { stitch.stroke is :diagonal(_, _) }
+}
+
+// Whether there's a stitch and no backstitch, and each square that has a stitch has a whole cross.
 pub spec fn are_whole_crosses(stitches: [Stitch], top: Slant) -> Bool {
-  stitches.size > 0 and every square: Square {
+  stitches.size > 0 and are_diagonals(stitches) and every square: Square {
     layers_on(square, stitches).size == 0 or layers_on(square, stitches) == whole_cross(top)
   }
 }

@@ -2,7 +2,7 @@
 // reading order, and makes trips from row to row until it's used up or nothing is within a jump.
 // On the way, it turns aside for crosses that it would otherwise strand.
 import ./grid { Hole, Slant, Square, SquareIndex, Stitch, max_side, square_side }
-import ./layers { are_whole_crosses, layers_on, whole_cross }
+import ./layers { are_diagonals, are_whole_crosses, layers_on, whole_cross }
 import ./thread { Limits, Thread }
 import ./trip { Trip }
 
@@ -104,7 +104,7 @@ fn best_trip(
 }
 
 // Whether the stitches gained a whole cross on each bare square that left the unstitched set, and
-// nothing on the squares that didn't leave it.
+// nothing on the squares that didn't leave it, and no backstitch.
 spec fn is_progress(
   before: [Stitch],
   after: [Stitch],
@@ -112,7 +112,7 @@ spec fn is_progress(
   unstitched: Set<Square>,
   top: Slant,
 ) -> Bool {
-  every square: Square {
+  (if are_diagonals(before) { are_diagonals(after) }) and every square: Square {
     if was_unstitched.has(square) and not unstitched.has(square) {
       layers_on(square, before).size > 0 or layers_on(square, after) == whole_cross(top)
     } else {

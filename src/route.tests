@@ -6,9 +6,12 @@ fn crosses_of(rows: Str) -> Set<Square> { chart.parse("x = red\n{rows}").flosses
 
 // Shows each thread as the squares that its stitches are on, such as "00 10 10 00".
 fn visits(threads: [Thread]) -> List<Text> {
-  threads.map(
-    thread => thread.stitches.map(stitch => "{stitch.square.x}{stitch.square.y}").join(" ")
-  )
+  threads.map(thread => thread.stitches.map(stitch => square_under(stitch)).join(" "))
+}
+
+fn square_under(stitch: Stitch) -> Text {
+  :diagonal(square, _) = stitch.stroke else panic("crosses have only diagonals")
+  "{square.x}{square.y}"
 }
 
 fn squares_between(from: Hole, to: Hole) -> F64 {

@@ -1,18 +1,28 @@
-// One length of thread and the stitches that it sews. It only takes a trip that keeps the rules, so
-// the router is free to propose anything.
+// One length of thread and the stitches that it sews. It only takes a trip or a backstitch that
+// keeps the rules, so the routers are free to propose anything.
 import ./grid { Square, Stitch, distance, max_side, square_side, squared_distance }
-import ./layers { layers_after_splice, layers_on, whole_cross }
+import ./layers { are_diagonals, layers_after_splice, layers_on, whole_cross }
 import ./trip { Trip }
 
-// A diagonal, rounded up, and a fifth of a square for each of its two passes through the cloth.
-pub const stitch_length = 1415 + 2 * 200
+// A fifth of a square for each of a stitch's two passes through the cloth.
+const allowance = 2 * 200
+
+const diagonal_length = 1415 + allowance
+
+// A stitch's straight length, rounded up, and its allowance.
+pub fn stitch_length(stitch: Stitch) -> Int {
+  match stitch.stroke {
+    :diagonal(_, _) => diagonal_length
+    :backstitch(segment) => distance(segment.left, segment.right) + allowance
+  }
+}
 
 pub proof fn stitch_length_is_enough(stitch: Stitch) {
-  claim stitch_length == distance(stitch.up(), stitch.down()) + 2 * square_side / 5
+  claim stitch_length(stitch) == distance(stitch.up(), stitch.down()) + 2 * square_side / 5
 }
 
 // The least that a cross can take: two stitches and the jump between them.
-const cross_length = 2 * stitch_length + square_side
+const cross_length = 2 * diagonal_length + square_side
 
 // How much of a thread can be stitched with, not counting its tails.
 pub type UsableLength = Int where cross_length <= it <= 1_000_000_000_000
@@ -62,7 +72,9 @@ pub spec fn length_of(stitches: [Stitch]) -> Int {
 
   if stitches.size == 0 { return 0 }
   last = stitches.size - 1
-  length_of(stitches[..last]) + link_length(stitches[..last], stitches[last..]) + stitch_length
+  length_of(stitches[..last])
+    + link_length(stitches[..last], stitches[last..])
+    + stitch_length(stitches[last])
 }
 
 // The jump from one run of stitches to the next, if there are stitches in both.
@@ -79,12 +91,12 @@ proof fn length_of_joined(before: [Stitch], after: [Stitch]) {
 }
 
 proof fn length_with_shortest_jumps(stitches: [Stitch]) {
-  require stitches.size > 0
+  require stitches.size > 0, are_diagonals(stitches)
   require every i in 1..stitches.size {
     squared_distance(stitches[i - 1].down(), stitches[i].up()) == 1
   }
 
-  claim length_of(stitches) == stitches.size * (stitch_length + square_side) - square_side
+  claim length_of(stitches) == stitches.size * (diagonal_length + square_side) - square_side
 
   if stitches.size > 1 { length_with_shortest_jumps(stitches[..stitches.size - 1]) }
 }
@@ -93,10 +105,11 @@ pub fn Thread.new(limits: Limits) -> Thread { Thread { limits } }
 
 pub fn Thread.left(self) -> Int { @limits.length - @used }
 
-// The length of thread behind the cloth between two stitches.
-pub fn jump_length(from: Stitch, to: Stitch) -> Int { distance(from.down(), to.up()) }
+// The length of thread behind the cloth between two stitches. This and `allows_jump` are inline
+// because the search for trips spends much of its time in them.
+pub inline fn jump_length(from: Stitch, to: Stitch) -> Int { distance(from.down(), to.up()) }
 
-fn Limits.allows_jump(self, from: Stitch, to: Stitch) -> Bool {
+inline fn Limits.allows_jump(self, from: Stitch, to: Stitch) -> Bool {
   from.down() != to.up() and squared_distance(from.down(), to.up()) <= @jump * @jump
 }
 
@@ -134,6 +147,7 @@ pub fn Thread.sew(edit self, at: Size, trip: Trip, crosses: Int) {
   require crosses >= 1
   proved require crosses <= @room_for(at, trip), trip.stays_on_grid(crosses)
   claim @limits == old @limits
+  claim if are_diagonals(old @stitches) { are_diagonals(@stitches) }
   claim @stitches.size > 0
     and @stitches[0] == if at == 0 { trip.first() } else { (old @stitches)[0] }
   claim every square: Square {
@@ -166,4 +180,25 @@ pub fn Thread.sew(edit self, at: Size, trip: Trip, crosses: Int) {
   }
 
   @stitches.replace_range(at, at, added)
+}
+
+// Returns the thread that it takes to jump to the stitch and sew it, after all the others. Returns
+// none if that jump isn't allowed, or the thread would run out.
+pub fn Thread.length_to_add(self, stitch: Stitch) -> Int? {
+  var length = stitch_length(stitch)
+  if @stitches.last() is some(last) {
+    if not @limits.allows_jump(last, stitch) { return none }
+    length += jump_length(last, stitch)
+  }
+
+  if length <= @left() { length } else { none }
+}
+
+// Sews one stitch, after all the others.
+pub fn Thread.add(edit self, stitch: Stitch) {
+  proved require @length_to_add(stitch) is not none
+  claim @limits == old @limits and @stitches == old @stitches + [stitch]
+
+  @used += (@length_to_add(stitch) else panic("the thread can take the stitch"))
+  @stitches.push(stitch)
 }

@@ -1,4 +1,4 @@
-import ./grid { Square, SquareIndex }
+import ./grid { Hole, HoleIndex, Segment, Square, SquareIndex }
 
 fn trip_from(x: SquareIndex, y: SquareIndex) -> Trip {
   Trip { start: Square { x, y }, top: :backslash, is_rightward: true }
@@ -38,6 +38,33 @@ test "allows a jump of just the limit, and no more" {
 test "a trip in the middle replaces one jump with two" {
   var thread = started(99_000, 1)
   thread.sew(1, Trip { ..trip_from(2, 1), flips_last: true }, 2)
-  expect thread.stitches.map(stitch => stitch.square.x) == [1, 2, 3, 3, 2, 1]
-  expect thread.used == 6 * stitch_length + 5 * square_side
+  expect thread.stitches.map(stitch => min(stitch.up().x, stitch.down().x)) == [1, 2, 3, 3, 2, 1]
+  expect thread.used == 6 * diagonal_length + 5 * square_side
+}
+
+// A backstitch from the top edge down to the right.
+fn backstitch_from(x: HoleIndex, across: HoleIndex, down: HoleIndex) -> Stitch {
+  segment = Segment { left: Hole { x, y: 0 }, right: Hole { x: x + across, y: down } }
+  Stitch { stroke: :backstitch(segment), is_rightward: true }
+}
+
+test "a backstitch takes its straight length, with a diagonal's allowance and rounding" {
+  expect stitch_length(backstitch_from(0, 1, 0)) == 1400
+  expect stitch_length(backstitch_from(0, 1, 1)) == diagonal_length
+  expect stitch_length(backstitch_from(0, 7, 1)) == 7072 + 400
+}
+
+test "takes a backstitch only from another hole, within a jump, and with thread enough" {
+  var thread = Thread.new(Limits { length: 4800, jump: 2 })
+  thread.add(backstitch_from(0, 1, 0))
+  expect thread.length_to_add(backstitch_from(1, 1, 0)) is none
+  expect thread.length_to_add(backstitch_from(3, 1, 1)) is none
+
+  thread.add(backstitch_from(3, 1, 0))
+  expect thread.left() == 0
+
+  var long = Thread.new(Limits { length: 99_000, jump: 2 })
+  long.add(backstitch_from(0, 1, 0))
+  expect long.length_to_add(backstitch_from(3, 1, 1)) == 2000 + 1815
+  expect long.length_to_add(backstitch_from(4, 1, 0)) is none
 }

@@ -1,7 +1,7 @@
 // A trip goes out along a row laying the bottom diagonals, and lays the top ones on its way back.
 // Each of its jumps is one side of a square, and they're upright unless an end is flipped.
 import ./grid { Slant, Square, SquareIndex, Stitch, max_side, squared_distance }
-import ./layers { layers_on, whole_cross }
+import ./layers { are_diagonals, layers_on, whole_cross }
 
 // Flipping the first or last stitch sews it in the other direction. So a trip can begin at either
 // end of its first cross's bottom diagonal, and finish at either end of that cross's top one.
@@ -20,11 +20,11 @@ pub fn Trip.square_at(self, steps: Int) -> Square? {
 }
 
 pub fn Trip.first(self) -> Stitch {
-  Stitch { square: @start, slant: @top.opposite, is_rightward: @is_rightward != @flips_first }
+  Stitch { stroke: :diagonal(@start, @top.opposite), is_rightward: @is_rightward != @flips_first }
 }
 
 pub fn Trip.last(self) -> Stitch {
-  Stitch { square: @start, slant: @top, is_rightward: @is_rightward == @flips_last }
+  Stitch { stroke: :diagonal(@start, @top), is_rightward: @is_rightward == @flips_last }
 }
 
 pub spec fn Trip.steps_to(self, square: Square) -> Int {
@@ -42,9 +42,10 @@ pub spec fn Trip.stays_on_grid(self, crosses: Int) -> Bool {
 
 spec fn Trip.is_out_and_back(self, stitches: [Stitch], crosses: Int) -> Bool {
   stitches.size == 2 * crosses and every i, stitch in stitches {
-    stitch.square.y == @start.y
-      and @steps_to(stitch.square) == (if i < crosses { i } else { 2 * crosses - 1 - i })
-      and stitch.slant == (if i < crosses { @top.opposite } else { @top })
+    stitch.stroke is :diagonal(square, slant)
+      and square.y == @start.y
+      and @steps_to(square) == (if i < crosses { i } else { 2 * crosses - 1 - i })
+      and slant == (if i < crosses { @top.opposite } else { @top })
   }
 }
 
@@ -70,6 +71,7 @@ pub fn Trip.stitches(self, crosses: Int) -> List<Stitch> {
   require crosses >= 1
   proved require @stays_on_grid(crosses)
   claim result.size == 2 * crosses and result[0] == @first() and result[result.size - 1] == @last()
+  claim are_diagonals(result)
   claim every i in 1..result.size { squared_distance(result[i - 1].down(), result[i].up()) == 1 }
   claim every square: Square {
     layers_on(square, result) == if @covers(square, crosses) { whole_cross(@top) } else { [] }
@@ -81,10 +83,10 @@ pub fn Trip.stitches(self, crosses: Int) -> List<Stitch> {
     if index == 0 { return @first() }
     if index == 2 * crosses - 1 { return @last() }
     is_outward = index < crosses
+    square = @square_at(if is_outward { index } else { 2 * crosses - 1 - index })
+      else panic("a trip stays on the grid")
     Stitch {
-      square: @square_at(if is_outward { index } else { 2 * crosses - 1 - index })
-        else panic("a trip stays on the grid"),
-      slant: if is_outward { @top.opposite } else { @top },
+      stroke: :diagonal(square, if is_outward { @top.opposite } else { @top }),
       is_rightward: is_outward == @is_rightward,
     }
   })
