@@ -14,7 +14,7 @@ const next_trip_reach = 3  // The next trip is the best of those this near, if t
 const stray_reach = 2  // Going farther for stray crosses saved hardly any threads on sample charts.
 
 // How many columns and rows to search around a hole. It's never more than the longest jump.
-type Reach = Int where 0 <= it <= 2 * max_side
+pub type Reach = Int where 0 <= it <= 2 * max_side
 
 // Returns the unstitched squares that have a corner within `reach` columns and rows of the hole.
 fn squares_near(unstitched: Set<Square>, hole: Hole, reach: Reach) -> List<Square> {
@@ -151,7 +151,7 @@ fn sew_trip(edit thread: Thread, at: Size, trip: Trip, edit unstitched: Set<Squa
 
 // Returns the distances to search, doubling from `first` to `last` or as far as the thread can
 // jump.
-fn reaches(thread: Thread, first: Reach, last: Reach) -> List<Reach> {
+pub fn reaches(thread: Thread, first: Reach, last: Reach) -> List<Reach> {
   farthest = min(last, min(thread.limits.jump, thread.left() / square_side))
   var all: List<Reach> = [], reach: Int = first
   while reach < farthest {

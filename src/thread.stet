@@ -1,6 +1,6 @@
 // One length of thread and the stitches that it sews. It only takes a trip or a backstitch that
 // keeps the rules, so the routers are free to propose anything.
-import ./grid { Square, Stitch, distance, max_side, square_side, squared_distance }
+import ./grid { Segment, Square, Stitch, distance, max_side, square_side, squared_distance }
 import ./layers { are_diagonals, layers_after_splice, layers_on, whole_cross }
 import ./trip { Trip }
 
@@ -9,11 +9,15 @@ const allowance = 2 * 200
 
 const diagonal_length = 1415 + allowance
 
+pub fn backstitch_length(segment: Segment) -> Int {
+  distance(segment.left, segment.right) + allowance
+}
+
 // A stitch's straight length, rounded up, and its allowance.
 pub fn stitch_length(stitch: Stitch) -> Int {
   match stitch.stroke {
     :diagonal(_, _) => diagonal_length
-    :backstitch(segment) => distance(segment.left, segment.right) + allowance
+    :backstitch(segment) => backstitch_length(segment)
   }
 }
 

@@ -1,0 +1,237 @@
+// Chooses the order of one color's backstitches. A thread follows a line of the chart to its end,
+// and then goes on to another, until it can sew no backstitch that's within a jump.
+import ./grid { Hole, Segment, Stitch, Stroke, max_side }
+import ./route { Reach, always_changes_hole, starts_clear_of, stitches_from }
+import ./thread { Limits, Thread, backstitch_length, jump_length }
+
+const next_line_reach = 3  // The next line is the best of those this near, if there's a neat one.
+
+// One stitch's way along a line. The needle comes up at the hole ahead and goes down at the one
+// behind, unless the step is flipped.
+data Step { segment: Segment, heads_right: Bool, is_flipped: Bool = false }
+
+fn Step.ahead(self) -> Hole {
+  if @heads_right { @segment.right } else { @segment.left }
+}
+
+fn Step.behind(self) -> Hole {
+  if @heads_right { @segment.left } else { @segment.right }
+}
+
+fn Step.stitch(self) -> Stitch {
+  Stitch { stroke: :backstitch(@segment), is_rightward: @heads_right == @is_flipped }
+}
+
+// The segments are in the chart's order, so those that follow each other on a line are neighbors.
+data Lines { segments: read Set<Segment>, by_hole: Map<Hole, List<Segment>> }
+
+fn Lines.new(segments: Set<Segment>) -> Lines {
+  var by_hole = Map<Hole, List<Segment>>()
+  for segment in segments {
+    by_hole.get_or_insert(segment.left, []).push(segment)
+    by_hole.get_or_insert(segment.right, []).push(segment)
+  }
+
+  Lines { segments, by_hole }
+}
+
+// Returns the step that carries on from this end of the segment, if its line has an unsewn one.
+fn Lines.step_beyond(self, segment: Segment, end: Hole, unsewn: Set<Segment>) -> Step? {
+  claim if result is some(step) { unsewn.has(step.segment) }
+
+  position = try @segments.position(segment)
+  for index in [position + 1, position - 1] {
+    if not 0 <= index < @segments.size { continue }
+    next = @segments.key_at(index)
+    if unsewn.has(next) and (next.left == end or next.right == end) {
+      return Step { segment: next, heads_right: next.left == end }
+    }
+  }
+
+  none
+}
+
+// Whether the step leaves none of its line unsewn behind it.
+fn Lines.starts_at_end(self, step: Step, unsewn: Set<Segment>) -> Bool {
+  @step_beyond(step.segment, step.behind(), unsewn) is none
+}
+
+// Returns the unsewn segments that have an end within `reach` columns and rows of the hole.
+fn Lines.segments_near(self, hole: Hole, reach: Reach, unsewn: Set<Segment>) -> List<Segment> {
+  claim every segment in result { unsewn.has(segment) }
+
+  (left, right) = (max(hole.x - reach, 0), min(hole.x + reach, max_side))
+  (top, bottom) = (max(hole.y - reach, 0), min(hole.y + reach, max_side))
+
+  // A long jump between a few lines would otherwise look at a great many empty holes.
+  if unsewn.size < (right - left + 1) * (bottom - top + 1) {
+    return unsewn.filter_map(segment => {
+      ends = [segment.left, segment.right]
+      if ends.any(end => left <= end.x <= right and top <= end.y <= bottom) {
+        segment
+      } else {
+        none
+      }
+    })
+  }
+
+  var found = List<Segment>()
+  for y in top..=bottom {
+    for x in left..=right {
+      segments = @by_hole.get(Hole { x, y }) else continue
+      for segment in segments {
+        if unsewn.has(segment) { found.push(segment) }
+      }
+    }
+  }
+
+  found
+}
+
+fn can_sew(thread: Thread, step: Step) -> Bool { thread.length_to_add(step.stitch()) is not none }
+
+// Returns the step if the thread can sew it, or else the flipped step if it can sew that.
+fn fit_to(thread: Thread, step: Step) -> Step? {
+  claim if result is some(fitted) { fitted.segment == step.segment and can_sew(thread, fitted) }
+
+  if can_sew(thread, step) { return step }
+  flipped = Step { ..step, is_flipped: true }
+  if can_sew(thread, flipped) { flipped } else { none }
+}
+
+// Returns the neatest step on any of the segments that the thread could sew after `last`.
+fn Lines.best_step(
+  self,
+  thread: Thread,
+  last: Step,
+  segments: [Segment],
+  unsewn: Set<Segment>,
+) -> Step? {
+  claim if result is some(step) { segments.has(step.segment) and can_sew(thread, step) }
+
+  var steps = List<Step>()
+  for segment in segments {
+    for heads_right in [true, false] {
+      if fit_to(thread, Step { segment, heads_right }) is some(step) { steps.push(step) }
+    }
+  }
+
+  steps.min_by(step => {
+    splits_line = not @starts_at_end(step, unsewn)
+    leaves_gap = step.behind() != last.ahead()
+    jump = jump_length(last.stitch(), step.stitch())
+    (splits_line, step.is_flipped, leaves_gap, jump, step.behind().y, step.behind().x)
+  })
+}
+
+// Returns the step to take after `last`, or none if the thread can sew no more backstitches.
+fn Lines.next_step(self, thread: Thread, last: Step, unsewn: Set<Segment>) -> Step? {
+  claim if result is some(step) { unsewn.has(step.segment) and can_sew(thread, step) }
+
+  if @step_beyond(last.segment, last.ahead(), unsewn) is some(onward) {
+    if fit_to(thread, onward) is some(step) { return step }
+  }
+
+  var best: Step? = none
+  for reach in route.reaches(thread, next_line_reach, thread.limits.jump) {
+    segments = @segments_near(last.stitch().down(), reach, unsewn)
+    best = @best_step(thread, last, segments, unsewn)
+    if best is some(step) and not step.is_flipped and @starts_at_end(step, unsewn) { break }
+  }
+
+  best
+}
+
+// Returns a new thread's first step, which doesn't come up where the last thread went down. It
+// carries on from that thread's last step if it can, and otherwise begins a line at `start`.
+fn Lines.first_step(
+  self,
+  last: Step?,
+  start: Segment,
+  last_hole: Hole?,
+  unsewn: Set<Segment>,
+) -> Step {
+  claim unsewn.has(result.segment) or result.segment == start
+  claim last_hole != result.stitch().up()
+
+  rightward = Step { segment: start, heads_right: true }
+  var step = Step { segment: start, heads_right: @starts_at_end(rightward, unsewn) }
+  if last is some(before) and @step_beyond(before.segment, before.ahead(), unsewn) is some(onward) {
+    step = onward
+  }
+
+  Step { ..step, is_flipped: last_hole == step.ahead() }
+}
+
+pub spec fn times_sewn(stroke: Stroke, stitches: [Stitch]) -> Int {
+  stitches.count(stitch => stitch.stroke == stroke)
+}
+
+spec fn is_among(stroke: Stroke, segments: Set<Segment>) -> Bool {
+  stroke is :backstitch(segment) and segments.has(segment)
+}
+
+// Whether the stitches are one backstitch on each segment that's no longer unsewn, and no others.
+spec fn is_progress(stitches: [Stitch], was_unsewn: Set<Segment>, unsewn: Set<Segment>) -> Bool {
+  (every segment in unsewn { was_unsewn.has(segment) }) and every stroke: Stroke {
+    times_sewn(stroke, stitches)
+      == if is_among(stroke, was_unsewn) and not is_among(stroke, unsewn) { 1 } else { 0 }
+  }
+}
+
+// Whether the stitches are one backstitch on each of the segments, and no others.
+pub spec fn sews_exactly(stitches: [Stitch], segments: Set<Segment>) -> Bool {
+  every stroke: Stroke {
+    times_sewn(stroke, stitches) == if is_among(stroke, segments) { 1 } else { 0 }
+  }
+}
+
+// Returns a thread that begins with this step, and the step that it ends with.
+fn Lines.plan_thread(
+  self,
+  first: Step,
+  edit unsewn: Set<Segment>,
+  limits: Limits,
+) -> (Thread, Step) {
+  proved require unsewn.has(first.segment), backstitch_length(first.segment) <= limits.length
+  claim result.0.limits == limits and result.0.stitches.first() == first.stitch()
+  claim is_progress(result.0.stitches, old unsewn, unsewn) and unsewn.size < old unsewn.size
+
+  var thread = Thread.new(limits), step = first
+  loop {
+    decreases unsewn.size
+
+    thread.add(step.stitch())
+    unsewn.swap_remove(step.segment)
+    step = @next_step(thread, step, unsewn) else return (thread, step)
+  }
+}
+
+// Returns the threads that backstitch these segments, in the order that they're used. `last_hole`
+// is where the needle went down before them.
+pub fn threads_for(
+  segments: Set<Segment>,
+  limits: Limits,
+  last_hole: Hole? = none,
+) -> List<Thread> {
+  proved require every segment in segments { backstitch_length(segment) <= limits.length }
+  claim always_changes_hole(stitches_from(result))
+  claim starts_clear_of(last_hole, stitches_from(result))
+  claim every thread in result { thread.limits == limits and thread.stitches.size > 0 }
+  claim sews_exactly(stitches_from(result), segments)
+
+  lines = Lines(segments)
+  var unsewn = copy segments, threads = List<Thread>(), last: Step? = none
+  for start in segments {
+    while unsewn.has(start) {
+      decreases unsewn.size
+
+      first = lines.first_step(last, start, route.last_hole_after(threads, last_hole), unsewn)
+      (thread, ending) = lines.plan_thread(first, edit unsewn, limits)
+      threads.push(thread)
+      last = ending
+    }
+  }
+
+  threads
+}

@@ -1,0 +1,161 @@
+import ./grid { segments_along }
+
+// Reads lines such as "00 30 32, 11 22", where each hole is a digit for its column and its row.
+fn segments_of(lines: Str) -> Set<Segment> {
+  var segments = Set<Segment>()
+  for line in lines.split(',') {
+    holes = line.words().map(word => Hole { x: Int(word[0] - '0'), y: Int(word[1] - '0') })
+    for i in 1..holes.size { segments.extend(segments_along(holes[i - 1], holes[i])) }
+  }
+
+  segments
+}
+
+fn moves_of(stitch: Stitch) -> Text {
+  "{stitch.up().x}{stitch.up().y}>{stitch.down().x}{stitch.down().y}"
+}
+
+// Shows each thread as the holes where its stitches come up and go down, such as "10>00 20>10".
+fn moves(lines: Str, length: Int = 99_000, jump: Int = 3, last_hole: Hole? = none) -> List<Text> {
+  threads_for(segments_of(lines), Limits { length, jump }, last_hole)
+    .map(thread => thread.stitches.map(stitch => moves_of(stitch)).join(" "))
+}
+
+test "the needle comes up one stitch ahead, and goes down where it last came up" {
+  expect moves("00 30 32") == ["10>00 20>10 30>20 31>30 32>31"]
+  expect moves("32 30 00") == ["31>32 30>31 20>30 10>20 00>10"]
+  expect moves("00 10 11 01 00") == ["10>00 11>10 01>11 00>01"]
+}
+
+test "a stitch is flipped if coming up ahead would be too long a jump" {
+  expect moves("00 40", jump: 1) == ["10>00 10>20 30>20 30>40"]
+  expect moves("00 42") == ["21>00 21>42"]
+  expect moves("00 22", jump: 1) == ["11>00", "22>11"]
+}
+
+test "a thread's last stitch is flipped if that's all that it has room for" {
+  expect moves("00 40", length: 7199) == ["10>00 20>10", "30>20 40>30"]
+  expect moves("00 40", length: 7200) == ["10>00 20>10 20>30", "40>30"]
+}
+
+test "the first stitch is flipped if the needle just went down at the hole ahead" {
+  expect moves("00 30", last_hole: Hole { x: 1, y: 0 }) == ["00>10 20>10 30>20"]
+}
+
+test "the next line is worked from the end that's nearer" {
+  expect moves("00 40, 02 42") == ["10>00 20>10 30>20 40>30 32>42 22>32 12>22 02>12"]
+}
+
+test "a line is followed to its end past another that crosses it" {
+  expect moves("01 31, 10 12") == ["11>01 21>11 31>21 11>10 12>11"]
+}
+
+test "a thread joins a line in the middle only if it can't reach an end" {
+  expect moves("41 42, 00 90", jump: 5)
+    == ["42>41 10>00 20>10 30>20 40>30 50>40 60>50 70>60 80>70 90>80"]
+  expect moves("41 42, 00 90", jump: 2)
+    == ["42>41 40>30 50>40 60>50 70>60 80>70 90>80", "10>00 20>10 30>20"]
+}
+
+test "a new thread carries on from where the last one stopped" {
+  expect moves("50 60, 01 61", length: 8300) == ["60>50 51>61 41>51", "31>41 21>31 11>21", "01>11"]
+}
+
+fn thousandths(from: Hole, to: Hole) -> Int {
+  squared = F64(to.x - from.x).powi(2) + F64(to.y - from.y).powi(2)
+  (squared.sqrt() * 1000.0).ceil().to_int() else panic("the cloth is small")
+}
+
+// Follows the needle from hole to hole, and checks the rules by what lands on the cloth.
+fn expect_good_route(segments: Set<Segment>, limits: Limits, last_hole: Hole?) {
+  var unsewn = copy segments, needle = last_hole
+  for thread in threads_for(segments, limits, last_hole) {
+    var left: Int = limits.length
+    for index, stitch in thread.stitches {
+      (up, down) = (stitch.up(), stitch.down())
+      expect needle != up and unsewn.swap_remove(Segment.between(up, down))
+      if index > 0 and needle is some(hole) {
+        expect thousandths(hole, up) <= 1000 * limits.jump
+        left -= thousandths(hole, up)
+      }
+
+      left -= thousandths(up, down) + 400
+      needle = down
+    }
+
+    expect 0 <= left == thread.left()
+
+    // The thread couldn't have gone on to any other backstitch, either way round.
+    end = thread.stitches[thread.stitches.size - 1].down()
+    for segment in unsewn {
+      for up in [segment.left, segment.right] {
+        jump = thousandths(end, up)
+        expect jump == 0
+          or jump > 1000 * limits.jump
+          or jump + thousandths(segment.left, segment.right) + 400 > left
+      }
+    }
+  }
+
+  expect unsewn.is_empty()
+}
+
+type Near = Int where 0 <= it <= 12
+type Spare = Int where 0 <= it <= 60_000
+type ShortJump = Int where 1 <= it <= 15
+
+test "any lines are sewn by the rules" (
+  lines: List<[(Near, Near); 3]>,
+  spare: Spare,
+  jump: ShortJump,
+  last: (Near, Near),
+) {
+  var segments = Set<Segment>()
+  for line in lines {
+    holes = line.map(((x, y)) => Hole { x, y })
+    for i in 1..3 {
+      if holes[i - 1] != holes[i] { segments.extend(segments_along(holes[i - 1], holes[i])) }
+    }
+  }
+
+  longest = segments.map(segment => thousandths(segment.left, segment.right) + 400).max() else 0
+  limits = Limits { length: max(longest, 4630) + spare, jump }
+  expect_good_route(segments, limits, Hole { x: last.0, y: last.1 })
+}
+
+test "a mesh of more stitches than a jump can reach is sewn by the rules" {
+  var segments = Set<Segment>()
+  for i in 0..=12 {
+    segments.extend(segments_along(Hole { x: 0, y: i }, Hole { x: 12, y: 12 - i }))
+    segments.extend(segments_along(Hole { x: i, y: 0 }, Hole { x: i, y: 12 }))
+    segments.extend(segments_along(Hole { x: 12, y: i }, Hole { x: 0, y: i }))
+  }
+
+  limits = Limits { length: each(16_000, 200_000), jump: each(1, 2, 3, 5, 40) }
+  expect_good_route(segments, limits, none)
+}
+
+type Move = Int where -3 <= it <= 3
+
+test "a line that meets no other is worked from end to end, if no rule stops that" (
+  moves_down: List<Move>,
+  is_leftward: Bool,
+) {
+  var holes: List<Hole> = [Hole { x: 0, y: max_side / 2 }]
+  for x, down in moves_down { holes.push(Hole { x: x + 1, y: holes[x].y + down }) }
+  if is_leftward { holes.reverse() }
+  if holes.size < 3 { return }
+
+  segments = Set.of(List.filled_by(holes.size - 1, i => Segment.between(holes[i], holes[i + 1])))
+  [thread] = threads_for(segments, Limits { length: 1_000_000_000, jump: 7 })
+    else panic("one thread is enough")
+  expect thread.stitches.map(stitch => stitch.up()) == holes[1..]
+  expect thread.stitches.map(stitch => stitch.down()) == holes[..holes.size - 1]
+}
+
+test "a backstitch can cross the largest cloth, and end at its far corner" {
+  corner = Hole { x: max_side, y: max_side }
+  ends = [Hole { x: 1, y: 0 }, Hole { x: 0, y: 1 }]
+  segments = Set.of(ends.map(end => Segment.between(end, corner)))
+  expect_good_route(segments, Limits { length: 5_000_000_000, jump: each(1, 2 * max_side) }, none)
+}
