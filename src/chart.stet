@@ -1,15 +1,27 @@
-// Reads a chart: an optional title, a key with a line for each color, and a grid of symbols.
+// Reads a chart: an optional title, a key with a line for each color, a grid of symbols, and any
+// lines of backstitch.
 import colors { Color }
 import unicode
-import ./grid { Square, SquareIndex, max_side }
+import ./grid { Hole, Segment, Square, SquareIndex, max_side, segments_along }
 
 const blank = '.'
 
-// One color of the key, with the squares that get a cross of it.
-pub data Floss { symbol: Char, name: Text, color: Color, crosses: Set<Square> = Set() }
+// One color of the key, with the squares that get a cross of it, and its backstitches in the order
+// that they were first given.
+pub data Floss {
+  symbol: Char,
+  name: Text,
+  color: Color,
+  crosses: Set<Square> = Set(),
+  backstitches: Set<Segment> = Set(),
+}
 
 // The flosses are in the key's order, which is the order that they're stitched in.
 pub data Chart { title: Text = "", width: Int = 0, height: Int = 0, flosses: List<Floss> = [] }
+
+// A line of backstitch, whose holes are each a column and a row. They aren't known to be on the
+// grid, which may come later in the file.
+data BackstitchLine { number: Int, floss_index: Int, holes: List<(Int, Int)> }
 
 // What a line that was read as a row may have been meant as.
 pub table Hint | message: Str {
@@ -26,6 +38,14 @@ pub type Mistake =
   | uneven_indent
   | empty_line
   | too_large
+  | bad_backstitch
+  | unknown_backstitch_symbol(Char)
+  | too_few_holes
+  | bad_hole(Text)
+  | repeated_hole(Text)
+  | no_grid
+  | off_grid(hole: (Int, Int), corner: (Int, Int))
+  | taken_stitch(Segment, owner: Char)
 
 pub type ChartError = on_line(Int, Mistake) | no_crosses
 
@@ -43,6 +63,16 @@ fn Mistake.message(self) -> Text {
     :empty_line =>
       "this line is empty, but it's between two rows. A blank row is written with '{blank}'"
     :too_large => "a chart can't be more than {max_side.with_commas()} squares on a side"
+    :bad_backstitch => "backstitch is written as 'backstitch SYMBOL: COLUMN,ROW COLUMN,ROW'"
+    :unknown_backstitch_symbol(symbol) => "'{symbol}' isn't in the key above this line"
+    :too_few_holes => "a line of backstitch needs at least two holes"
+    :bad_hole(word) => "expected a hole such as 3,2, but found '{word}'"
+    :repeated_hole(word) => "hole {word} is given twice running"
+    :no_grid => "backstitch needs a grid, but the chart has none. A blank square is '{blank}'"
+    :off_grid((x, y), (width, height)) =>
+      "hole {x},{y} is off the grid, whose holes go from 0,0 to {width},{height}"
+    :taken_stitch(Segment { left, right }, owner) =>
+      "an earlier line gave the stitch from {left.x},{left.y} to {right.x},{right.y} to '{owner}'"
   }
 }
 
@@ -94,13 +124,62 @@ fn Chart.add_row(edit self, row: Str) {
   @height += 1
 }
 
-// A row has no spaces, so a row of any symbols can't be taken for the title or a line of the key.
-fn Chart.add_line(edit self, untrimmed: Str, edit grid_indent: Text) {
+fn parse_hole(word: Str) -> (Int, Int)? {
+  (column, row) = word.cut(',')
+  (try column.parse_digits(10), try (try row).parse_digits(10))
+}
+
+// Reads what follows the word "backstitch". The symbol may be a colon itself.
+fn Chart.read_backstitch(self, number: Int, text: Str) -> BackstitchLine {
+  symbol = text.char_list().first() else fail Mistake.bad_backstitch
+  words = text.strip_prefix("{symbol}:") else fail Mistake.bad_backstitch
+  floss_index = @flosses.find_where(floss => floss.symbol == symbol)
+    else fail Mistake.unknown_backstitch_symbol(symbol)
+
+  var holes = List<(Int, Int)>()
+  for word in words.words() {
+    hole = parse_hole(word) else fail Mistake.bad_hole(word)
+    if holes.last() == hole { fail Mistake.repeated_hole(word) }
+    holes.push(hole)
+  }
+
+  if holes.size < 2 { fail Mistake.too_few_holes }
+  BackstitchLine { number, floss_index, holes }
+}
+
+// Adds a line's stitches, once the grid is whole. `owners` has the symbol of each stitch so far.
+fn Chart.add_backstitch(edit self, line: BackstitchLine, edit owners: Map<Segment, Char>) {
+  if @height == 0 { fail Mistake.no_grid }
+  if line.holes.first_where(((x, y)) => x > @width or y > @height) is some(hole) {
+    fail Mistake.off_grid(hole, (@width, @height))
+  }
+
+  holes = line.holes.map(((x, y)) => Hole { x, y })
+  edit floss = @flosses[line.floss_index]
+  for i in 1..holes.size {
+    for segment in segments_along(holes[i - 1], holes[i]) {
+      owner = owners.get_or_insert(segment, floss.symbol)
+      if owner != floss.symbol { fail Mistake.taken_stitch(segment, owner) }
+      floss.backstitches.add(segment)
+    }
+  }
+}
+
+// A row has no spaces, so a row of any symbols can't be taken for another kind of line.
+fn Chart.add_line(
+  edit self,
+  number: Int,
+  untrimmed: Str,
+  edit grid_indent: Text,
+  edit backstitch_lines: List<BackstitchLine>,
+) {
   line = unicode.trim(untrimmed)
   if line.strip_prefix("title: ") is some(title) {
     @title = title.trim()
   } else if line.cut_text(" = ") is (symbol, some(description)) {
     @add_floss(symbol.trim(), description.trim())
+  } else if line.strip_prefix("backstitch ") is some(rest) {
+    backstitch_lines.push(@read_backstitch(number, rest.trim()))
   } else if not line.is_empty() {
     // Dropping a different indent from each row would slide its crosses out of their columns.
     (indent, _) = unicode.split_prefix_where(untrimmed, symbol => symbol.is_space())
@@ -111,11 +190,11 @@ fn Chart.add_line(edit self, untrimmed: Str, edit grid_indent: Text) {
 }
 
 pub fn parse(text: Str) -> Chart {
-  var chart = Chart {}, grid_indent = ""
+  var chart = Chart {}, grid_indent = "", backstitch_lines = List<BackstitchLine>()
   var gap_line: Int? = none  // The number of the first empty line that's below a row.
   for index, line in text.trim_prefix("\u{feff}").lines() {
     rows_above = chart.height
-    chart.add_line(line, edit grid_indent) catch mistake {
+    chart.add_line(index + 1, line, edit grid_indent, edit backstitch_lines) catch mistake {
       fail ChartError.on_line(index + 1, mistake)
     }
 
@@ -129,6 +208,16 @@ pub fn parse(text: Str) -> Chart {
     }
   }
 
-  if chart.flosses.all(floss => floss.crosses.is_empty()) { fail ChartError.no_crosses }
+  var owners = Map<Segment, Char>()
+  for line in backstitch_lines {
+    chart.add_backstitch(line, edit owners) catch mistake {
+      fail ChartError.on_line(line.number, mistake)
+    }
+  }
+
+  if owners.is_empty() and chart.flosses.all(floss => floss.crosses.is_empty()) {
+    fail ChartError.no_crosses
+  }
+
   chart
 }

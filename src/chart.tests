@@ -202,3 +202,76 @@ test "a row that looks like a slip is read, if its symbols are in the key" {
   key = "tile:=".char_list().map(symbol => "{symbol} = red\n").join("")
   expect parse("{key}title:\nt=tile").height == 2
 }
+
+// Shows each color's backstitches, such as "0,0-1,0 1,0-2,0".
+fn backstitches_in(text: Str) -> List<Text> {
+  parse(text).flosses.map(floss => {
+    floss.backstitches.map(at => "{at.left.x},{at.left.y}-{at.right.x},{at.right.y}").join(" ")
+  })
+}
+
+test "a line of backstitch is split into stitches, and one that's given twice is kept once" {
+  text = "r = red\nk = black\n....\n....\nbackstitch k: 0,0 4,2 4,1\nbackstitch k: 4,0 4,2 2,1"
+  expect backstitches_in(text) == ["", "0,0-2,1 2,1-4,2 4,1-4,2 4,0-4,1"]
+}
+
+test "backstitch may stand anywhere below its color, with any indent, and isn't a row" {
+  var lines: List<Text> = ["k = black", "", " k.", " .k", ""]
+  lines.insert(each(1..=5), "{each("", "   ")}backstitch k: 2,2  0,1 ")
+  text = lines.join(each("\n", "\r\n"))
+  expect backstitches_in(text) == ["0,1-2,2"]
+  expect parse(text).flosses[0].crosses == Set.of([Square { x: 0, y: 0 }, Square { x: 1, y: 1 }])
+}
+
+test "any symbol can be backstitched, and two colors can cross" {
+  symbol = each(":", "=", ",", "0", "♥")
+  text = "{symbol} = red\nk = black\n.\nbackstitch {symbol}: 0,0 1,1\nbackstitch k: 1,0 0,1"
+  expect backstitches_in(text) == ["0,0-1,1", "0,1-1,0"]
+}
+
+test "a row that spells backstitch is a row" {
+  key = "backstih:".char_list().map(symbol => "{symbol} = red\n").join("")
+  expect parse("{key}backstitchk:").height == 1
+}
+
+fn backstitch_complaint(line: Str) -> Text {
+  complaint("r = red\nk = black\nbackstitch r: 0,1 2,1\nbackstitch {line}\n...\n...\ng = green")
+}
+
+test backstitch_complaint {
+  "k: 0,0 3,2"       => "none"
+  "k 0,0 1,0"        => "line 4: backstitch is written as 'backstitch SYMBOL: COLUMN,ROW COLUMN,ROW'"
+  "kk: 0,0 1,0"      => "line 4: backstitch is written as 'backstitch SYMBOL: COLUMN,ROW COLUMN,ROW'"
+  "g: 0,0 1,0"       => "line 4: 'g' isn't in the key above this line"
+  ".: 0,0 1,0"       => "line 4: '.' isn't in the key above this line"
+  "k:"               => "line 4: a line of backstitch needs at least two holes"
+  "k: 1,1"           => "line 4: a line of backstitch needs at least two holes"
+  "k: 0,0 1,0 1,0"   => "line 4: hole 1,0 is given twice running"
+  "k: 1,0 01,0"      => "line 4: hole 01,0 is given twice running"
+  "k: 0,0 4,2"       => "line 4: hole 4,2 is off the grid, whose holes go from 0,0 to 3,2"
+  "k: 3,3 0,0"       => "line 4: hole 3,3 is off the grid, whose holes go from 0,0 to 3,2"
+  "k: 0,0 1000001,0" => "line 4: hole 1000001,0 is off the grid, whose holes go from 0,0 to 3,2"
+  "k: 3,1 1,1"       => "line 4: an earlier line gave the stitch from 1,1 to 2,1 to 'r'"
+}
+
+test "a hole that's badly written is refused" {
+  word = each("1", "1,", ",1", "1,1,1", "-1,0", "+1,0", "1.5,0", "a,b", "1;1", "1,{"9".repeat(30)}")
+  expect backstitch_complaint("k: 0,0 {word}")
+    == "line 4: expected a hole such as 3,2, but found '{word}'"
+}
+
+expect parse("k = black\nbackstitch k: 0,0 1,0") fails :on_line(2, :no_grid)
+expect parse("k = black\nk\nbackstitch k: 0,0 1,0\n\nk") fails :on_line(4, :empty_line)
+
+test "damaged backstitch is refused, or is on the grid" (position: u8, new_byte: u8?) {
+  var input =
+    copy "r = red\nk = tan\nbackstitch k: 0,0 2,2 0,1\n..\n.r\nbackstitch r: 0,0 1,0".bytes
+  index = Int(position) % input.size
+  if new_byte is some(byte) { input[index] = byte } else { input.truncate(index) }
+  chart = parse(input.utf8_lossy()) catch _ { return }
+  for floss in chart.flosses {
+    for segment in floss.backstitches {
+      expect segment.right.x <= chart.width and max(segment.left.y, segment.right.y) <= chart.height
+    }
+  }
+}
