@@ -78,9 +78,9 @@ fn main() -> u8 {
   }
 
   supplies = Supplies { thread: options.thread, tail: options.tail, count: options.count }
-  planned = plan.make(pattern, supplies, options.jump, options.top) else return cli.report(
-    cli.invalid("needle", "--thread is too short for one cross and two tails")
-  )
+  planned = plan.make(pattern, supplies, options.jump, options.top) catch e {
+    return cli.report(cli.invalid("needle", "--thread is too short for {e.needed} and two tails"))
+  }
 
   // This is asked first, since saving replaces the file.
   is_printed = io.is_same_file(options.out.path(), "/dev/stdout") catch e {

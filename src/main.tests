@@ -170,3 +170,93 @@ test "'=' and ':' are good symbols" with scenarios {
     expect stitch("= = red\n: = blue\n:=\n") == CommandResult { stdout: count }
   })
 }
+
+test "a line of backstitch takes its stitches, and a jump of two behind each" with scenarios {
+  count = """
+    Color  Crosses  Backstitches  Threads  To cut    Used
+    black        0            10        1  0.45 m  0.14 m
+    Total        0            10        1  0.45 m  0.14 m
+
+    """
+  text = "k = black\n..........\n\nbackstitch k: 0,1 10,1\n"
+  with_tool(() => { expect stitch(text) == CommandResult { stdout: count } })
+}
+
+test "a short thread is replaced partway along a line" with scenarios {
+  count = """
+    Color  Crosses  Backstitches  Threads  To cut    Used
+    black        0            10        2  0.22 m  0.22 m
+    Total        0            10        2  0.22 m  0.22 m
+
+    """
+  text = "k = black\n..........\n\nbackstitch k: 0,1 10,1\n"
+  with_tool(() => {
+    expect stitch(text, "--thread 11") == CommandResult { stdout: count }
+  })
+}
+
+test "a color's row covers its crosses and its backstitch" with scenarios {
+  count = """
+    Color  Crosses  Backstitches  Threads  To cut    Used
+    red          1             1        2  0.90 m  0.18 m
+    black        0             2        1  0.45 m  0.10 m
+    green        1             0        1  0.45 m  0.09 m
+    Total        2             3        4  1.80 m  0.37 m
+
+    """
+  text = "r = red\nk = black\ng = green\nbackstitch k: 0,0 4,2\nr...\n...g\nbackstitch r: 0,0 1,1\n"
+  with_tool(() => { expect stitch(text) == CommandResult { stdout: count } })
+}
+
+test "stitches that are longer than a jump each take a thread" with scenarios {
+  count = """
+    Color  Crosses  Backstitches  Threads  To cut    Used
+    black        0             4        4  1.80 m  0.34 m
+    Total        0             4        4  1.80 m  0.34 m
+
+    """
+  text = "k = black\n....\n....\n....\n....\nbackstitch k: 0,4 4,0\n"
+  with_tool(() => {
+    expect stitch(text, "--jump 1") == CommandResult { stdout: count }
+  })
+}
+
+test "an outline is sewn once, though one side is given twice" with scenarios {
+  count = """
+    Color  Crosses  Backstitches  Threads  To cut    Used
+    red          1             0        1  0.45 m  0.09 m
+    black        0             4        1  0.45 m  0.10 m
+    Total        1             4        2  0.90 m  0.19 m
+
+    """
+  text = "r = red\nk = black\nr\nbackstitch k: 0,0 1,0 1,1 0,1 0,0\nbackstitch k: 1,1 1,0\n"
+  with_tool(() => { expect stitch(text) == CommandResult { stdout: count } })
+}
+
+test "a mistake in backstitch is reported with its line's number" with scenarios {
+  with_tool(() => {
+    expect stitch("r = red\nk = black\nrrr\nbackstitch k: 0,0 3,0\nbackstitch r: 2,0 1,0\n")
+      == refusal("line 5: an earlier line gave the stitch from 1,0 to 2,0 to 'k'")
+    expect stitch("r = red\nbackstitch r: 0,0 2,1\nbackstitch r: 0,0 1,2\nrr\n")
+      == refusal("line 3: hole 1,2 is off the grid, whose holes go from 0,0 to 2,1")
+  })
+}
+
+test "refuses a thread that's too short for the longest backstitch" with scenarios {
+  // The stitch takes 13.6 mm.
+  text = "k = black\nk......\nbackstitch k: 0,0 7,1\n"
+  with_tool(() => {
+    short = stitch(text, "--thread 9.3")
+    expect short.exit_code == 2 and short.stdout == ""
+    expect short.stderr.contains("--thread is too short for the longest backstitch and two tails")
+    expect stitch(text, "--thread 9.4").exit_code == 0
+  })
+}
+
+test "a thread has to be long enough for a cross, even with only backstitch" with scenarios {
+  with_tool(() => {
+    short = stitch("k = black\n.\nbackstitch k: 0,0 1,0\n", "--thread 8.8")
+    expect short.exit_code == 2
+    expect short.stderr.contains("--thread is too short for one cross and two tails")
+  })
+}

@@ -40,7 +40,7 @@ fn panel(side: Side, left: Int, label: Str, plan: Plan, turns: [Turn]) -> Html {
 
 fn key_row(part: FlossPlan, top: F64, height: F64) -> Html {
   font_size = min(21.0, 0.8 * height)
-  count = "{part.threads.size}"
+  count = "{part.threads_to_cut()}"
   name_width = 196.0 - ems(count) * font_size
   """
     <g transform="translate(0 {top + height / 2.0})" dominant-baseline="central">
@@ -68,7 +68,7 @@ fn key(plan: Plan) -> Html {
 
 // Names the thread that's in the needle, and shows it getting shorter.
 fn status(turn: Turn, supplies: Supplies) -> Html {
-  caption = "{turn.part.floss.name}, thread {turn.number} of {turn.part.threads.size}"
+  caption = "{turn.part.floss.name}, thread {turn.number} of {turn.part.threads_to_cut()}"
   widths = gauge.millimeters_left(turn.thread, supplies)
     .map(left => F64(gauge_width * left) / F64(supplies.thread.units))
   fastening = Span { start: turn.sewing().end(), length: turn.whole().end() - turn.sewing().end() }

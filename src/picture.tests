@@ -2,7 +2,7 @@ import ./chart
 
 fn picture_of(text: Str) -> Text {
   supplies = Supplies { thread: 45, tail: 4, count: 14 }
-  svg(plan.make(chart.parse(text), supplies, 3, :backslash) else panic("45 cm is long enough"), 10)
+  svg(plan.make(chart.parse(text), supplies, 3, :backslash), 10)
 }
 
 test "the front has both diagonals, the top one last, and the back has the jump between them" {

@@ -1,13 +1,22 @@
 // The route for a whole chart, which the thread count and the picture are both made from.
 import unicode
+import ./backstitch
 import ./chart { Chart, Floss }
 import ./grid { Hole, Slant, Square, Stitch }
 import ./layers { are_whole_crosses, whole_cross }
 import ./route
 import ./supplies { Supplies }
-import ./thread { Jump, Limits, Thread, length_of }
+import ./thread { Jump, Limits, Thread, backstitch_length, length_of }
 
-pub data FlossPlan { floss: Floss, threads: List<Thread> }
+pub data FlossPlan {
+  floss: Floss,
+  cross_threads: List<Thread>,
+  backstitch_threads: List<Thread> = [],
+}
+
+spec fn FlossPlan.threads(self) -> [Thread] { @cross_threads + @backstitch_threads }
+
+pub fn FlossPlan.threads_to_cut(self) -> Size { @cross_threads.size + @backstitch_threads.size }
 
 pub type Plan {
   pub readonly title: Text,
@@ -23,64 +32,106 @@ pub type Plan {
 
 // Every stitch of every color, in the order that they're sewn.
 spec fn whole_route(flosses: [FlossPlan]) -> [Stitch] {
+  cross_route(flosses) + backstitch_route(flosses)
+}
+
+spec fn cross_route(flosses: [FlossPlan]) -> [Stitch] {
   last = flosses.last() else return []
-  whole_route(flosses[..flosses.size - 1]) + route.stitches_from(last.threads)
+  cross_route(flosses[..flosses.size - 1]) + route.stitches_from(last.cross_threads)
+}
+
+spec fn backstitch_route(flosses: [FlossPlan]) -> [Stitch] {
+  last = flosses.last() else return []
+  backstitch_route(flosses[..flosses.size - 1]) + route.stitches_from(last.backstitch_threads)
 }
 
 spec fn no_thread_runs_out(flosses: [FlossPlan], supplies: Supplies) -> Bool {
   every part in flosses {
-    every thread in part.threads { supplies.fits(length_of(thread.stitches)) }
+    every thread in part.threads() { supplies.fits(length_of(thread.stitches)) }
   }
 }
 
 // A color's threads lay two diagonals on each of its crosses, with `top` last, and none elsewhere.
 spec fn is_stitched_exactly(part: FlossPlan, top: Slant) -> Bool {
   every square: Square {
-    route.layers_from(square, part.threads)
+    route.layers_from(square, part.cross_threads)
       == if part.floss.crosses.has(square) { whole_cross(top) } else { [] }
   }
 }
 
-// Returns none if the thread is too short to stitch one cross.
-pub fn make(chart: Chart, supplies: Supplies, jump: Jump, top: Slant) -> Plan? {
+// A color's other threads sew each of its backstitches once, and nothing else.
+spec fn is_backstitched_exactly(part: FlossPlan) -> Bool {
+  backstitch.sews_exactly(route.stitches_from(part.backstitch_threads), part.floss.backstitches)
+}
+
+// What the thread is too short for, along with its two tails.
+pub table TooShort | needed: LogLine {
+  for_cross        | "one cross"
+  for_backstitch   | "the longest backstitch"
+}
+
+spec fn fits_every_backstitch(chart: Chart, supplies: Supplies) -> Bool {
+  every floss in chart.flosses {
+    every segment in floss.backstitches { supplies.fits(backstitch_length(segment)) }
+  }
+}
+
+pub fn make(chart: Chart, supplies: Supplies, jump: Jump, top: Slant) -> Plan {
   claim never panics
   claim terminates
-  claim (result is not none) == supplies.fits_a_cross()
-  claim if result is some(plan) {
-    plan.supplies == supplies and plan.width == chart.width and plan.height == chart.height
+  claim succeeds == (supplies.fits_a_cross() and fits_every_backstitch(chart, supplies))
+  claim if succeeds {
+    result.supplies == supplies and result.width == chart.width and result.height == chart.height
   }
 
-  claim if result is some(plan) {
-    plan.flosses.size == chart.flosses.size and every i, part in plan.flosses {
-      identical(part.floss, chart.flosses[i]) and is_stitched_exactly(part, top)
+  claim if succeeds {
+    result.flosses.size == chart.flosses.size and every i, part in result.flosses {
+      identical(part.floss, chart.flosses[i])
+        and is_stitched_exactly(part, top)
+        and is_backstitched_exactly(part)
     }
   }
 
   // No thread is cut for nothing, and none leaves a cross for another to finish.
-  claim if result is some(plan) {
-    every part in plan.flosses {
-      every thread in part.threads { are_whole_crosses(thread.stitches, top) }
+  claim if succeeds {
+    every part in result.flosses {
+      (every thread in part.cross_threads { are_whole_crosses(thread.stitches, top) })
+        and every thread in part.backstitch_threads { thread.stitches.size > 0 }
     }
   }
 
   // Every thread's own claims are about the limits that the stitcher gave.
-  claim if result is some(plan) {
-    every part in plan.flosses {
-      every thread in part.threads {
+  claim if succeeds {
+    every part in result.flosses {
+      every thread in part.threads() {
         thread.limits.jump == jump and supplies.usable_length() == thread.limits.length
       }
     }
   }
 
-  limits = Limits { length: try supplies.usable_length(), jump }
-  var flosses = List<FlossPlan>(), last_hole: Hole? = none
+  length = supplies.usable_length() else fail TooShort.for_cross
   for floss in chart.flosses {
-    invariant route.always_changes_hole(whole_route(flosses))
-    invariant last_hole == route.hole_after(whole_route(flosses), none)
+    if floss.backstitches.any(segment => backstitch_length(segment) > length) {
+      fail TooShort.for_backstitch
+    }
+  }
 
-    threads = route.threads_for(floss.crosses, limits, top, last_hole)
-    last_hole = route.last_hole_after(threads, last_hole)
-    flosses.push(FlossPlan { floss, threads })
+  limits = Limits { length, jump }
+  var crossed = List<FlossPlan>(), last_hole: Hole? = none
+  for floss in chart.flosses {
+    invariant route.always_changes_hole(cross_route(crossed))
+    invariant last_hole == route.hole_after(cross_route(crossed), none)
+
+    cross_threads = route.threads_for(floss.crosses, limits, top, last_hole)
+    last_hole = route.last_hole_after(cross_threads, last_hole)
+    crossed.push(FlossPlan { floss, cross_threads })
+  }
+
+  var flosses = List<FlossPlan>()
+  for part in take crossed {
+    backstitch_threads = backstitch.threads_for(part.floss.backstitches, limits, last_hole)
+    last_hole = route.last_hole_after(backstitch_threads, last_hole)
+    flosses.push(FlossPlan { ..part, backstitch_threads })
   }
 
   Plan { title: chart.title, width: chart.width, height: chart.height, supplies, flosses }
@@ -89,12 +140,13 @@ pub fn make(chart: Chart, supplies: Supplies, jump: Jump, top: Slant) -> Plan? {
 type Meters = Decimal(2)
 
 // The numbers in one row of the thread count.
-data Tally { crosses: Int, threads: Int, to_cut: Meters, used: Meters }
+data Tally { crosses: Int, backstitches: Int, threads: Int, to_cut: Meters, used: Meters }
 
 // The numbers in the thread count: a row for each color, and the Total row.
 type Figures { colors: List<Tally>, total: Tally }
   // Whoever adds up a column gets the figure at its foot.
   claim @total.crosses == @colors.sum(row => row.crosses)
+  claim @total.backstitches == @colors.sum(row => row.backstitches)
   claim @total.threads == @colors.sum(row => row.threads)
   claim @total.to_cut.units == @colors.sum(row => row.to_cut.units)
   claim @total.used.units == @colors.sum(row => row.used.units)
@@ -120,12 +172,13 @@ proof fn threads_add_up(threads: [Thread], supplies: Supplies) {
 }
 
 fn tally(part: FlossPlan, supplies: Supplies) -> Tally {
-  proved require every thread in part.threads { supplies.fits(length_of(thread.stitches)) }
+  proved require every thread in part.threads() { supplies.fits(length_of(thread.stitches)) }
   claim result.crosses == part.floss.crosses.size
-  claim result.threads == part.threads.size
+  claim result.backstitches == part.floss.backstitches.size
+  claim result.threads == part.threads().size
 
   // Each length is the least number of centimeters that's enough.
-  spec stitched = length_stitched(part.threads)
+  spec stitched = length_stitched(part.threads())
   spec used_between_tails = 10 * result.used.units - 2 * supplies.tail.units * result.threads
   claim 0 <= 10 * result.to_cut.units - result.threads * supplies.thread.units < 10
   claim supplies.is_enough(used_between_tails, stitched)
@@ -134,11 +187,13 @@ fn tally(part: FlossPlan, supplies: Supplies) -> Tally {
   // A kit that's packed by "To cut" is never short.
   claim result.used <= result.to_cut
 
-  proof threads_add_up(part.threads, supplies)
-  threads = part.threads.size
-  stitched_length = part.threads.sum(thread => thread.used)
+  proof threads_add_up(part.threads(), supplies)
+  threads = part.threads_to_cut()
+  stitched_length = part.cross_threads.sum(thread => thread.used)
+    + part.backstitch_threads.sum(thread => thread.used)
   Tally {
     crosses: part.floss.crosses.size,
+    backstitches: part.floss.backstitches.size,
     threads,
     to_cut: meters(threads * supplies.thread.units),
     used: meters(supplies.millimeters_used(threads, stitched_length)),
@@ -152,6 +207,7 @@ fn Plan.figures(self) -> Figures {
   colors = @flosses.map(part => tally(part, @supplies))
   total = Tally {
     crosses: colors.sum(row => row.crosses),
+    backstitches: colors.sum(row => row.backstitches),
     threads: colors.sum(row => row.threads),
     to_cut: Meters.units(colors.sum(row => row.to_cut.units)),
     used: Meters.units(colors.sum(row => row.used.units)),
@@ -161,14 +217,20 @@ fn Plan.figures(self) -> Figures {
 }
 
 fn Tally.row(self, name: Str) -> List<Text> {
-  [name, "{@crosses}", "{@threads}", "{@to_cut} m", "{@used} m"]
+  [name, "{@crosses}", "{@backstitches}", "{@threads}", "{@to_cut} m", "{@used} m"]
 }
+
+const backstitches_column = 2  // Only a chart with backstitch has this column.
 
 // Returns a table of how many threads to cut of each color.
 pub fn Plan.thread_count(self) -> Text {
-  var rows: List<List<Text>> = [["Color", "Crosses", "Threads", "To cut", "Used"]]
+  var rows: List<List<Text>> = [["Color", "Crosses", "Backstitches", "Threads", "To cut", "Used"]]
   figures = @figures()
   for index, part in @flosses { rows.push(figures.colors[index].row(part.floss.name)) }
   rows.push(figures.total.row("Total"))
-  unicode.format_table(rows, [:left, :right, :right, :right, :right])
+  if figures.total.backstitches == 0 {
+    for edit row in rows { _ = row.remove(backstitches_column) }
+  }
+
+  unicode.format_table(rows, [:left, :right, :right, :right, :right, :right])
 }

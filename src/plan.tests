@@ -6,7 +6,6 @@ test "the thread count adds up every stitch, jump and tail, and lists an unused 
   row = "r".repeat(14)
   pattern = chart.parse("r = red\nu = blue\ng = green\n{row}\n{row}\nggg...........")
   planned = make(pattern, Supplies { thread: 23, tail: 4, count: 14 }, 3, :backslash)
-    else panic("23 cm is long enough")
   expect planned.thread_count() == """
     Color  Crosses  Threads  To cut    Used
     red         28        2  0.46 m  0.45 m
@@ -45,7 +44,7 @@ test "the table adds up as it's printed, and never has less to cut than is used"
     count,
   }
 
-  planned = make(chart.parse(text), given, 2, :backslash) else panic("a cross fits")
+  planned = make(chart.parse(text), given, 2, :backslash)
   rows = planned.thread_count().lines()[1..].map(row => figures_printed(row))
   expect rows.size == 4
   expect rows[3] == List.filled_by(4, column => rows[..3].sum(row => row[column]))
@@ -57,8 +56,9 @@ const fox: Str = embed "../charts/fox.txt"
 // Returns the holes that the needle goes down and then comes straight back up through.
 fn holes_reused(text: Str, thread: supplies.Centimeters, top: Slant) -> List<grid.Hole> {
   planned = make(chart.parse(text), Supplies { thread, tail: 4, count: 14 }, 3, top)
-    else panic("the thread is long enough")
-  stitches = planned.flosses.flat_map(part => part.threads.flat_map(each_one => each_one.stitches))
+  threads = planned.flosses.flat_map(part => part.cross_threads)
+    + planned.flosses.flat_map(part => part.backstitch_threads)
+  stitches = threads.flat_map(each_one => each_one.stitches)
   var holes = List<grid.Hole>()
   for i in 1..stitches.size {
     if stitches[i].up() == stitches[i - 1].down() { holes.push(stitches[i].up()) }
@@ -73,4 +73,20 @@ test "a new thread doesn't come up where the last one went down" {
 
 test "a new color doesn't come up where the last one went down, even after an unused one" {
   expect holes_reused("r = red\n{each("", "u = blue")}\ng = green\ng\nr", 45, :backslash) == []
+}
+
+test "backstitch doesn't come up where the last cross or the last color's backstitch went down" {
+  // The cross ends at 0,0. So does the red line below, and that's one stitch along the next line.
+  lines = "backstitch r: 0,0 1,1\nbackstitch g: 1,0 0,0 0,1"
+  expect holes_reused("r = red\ng = green\nr.\nbackstitch r: 1,0 0,0 0,1", 45, :backslash) == []
+  expect holes_reused("r = red\nu = blue\ng = green\n..\n{lines}", 45, :backslash) == []
+}
+
+test "the crosses' route is the same with or without backstitch" {
+  given = Supplies { thread: 20, tail: 4, count: 14 }
+  crosses = "r = red\ng = green\nrrg\nggr"
+  plain = make(chart.parse(crosses), given, 3, :slash)
+  outlined = make(chart.parse("{crosses}\nbackstitch r: 0,0 2,2 3,0"), given, 3, :slash)
+  expect outlined.flosses.map(part => part.cross_threads)
+    == plain.flosses.map(part => part.cross_threads)
 }

@@ -46,7 +46,7 @@ pub fn Turn.whole(self) -> Span {
 pub fn turns(plan: Plan, speed: Speed) -> List<Turn> {
   var all = List<Turn>(), start = opening_pause
   for part in plan.flosses {
-    for index, thread in part.threads {
+    for index, thread in part.cross_threads {
       beat = 500ms / if all.is_empty() { min(speed, teaching_speed) } else { speed }
       turn = Turn { part, number: index + 1, thread, start, beat }
       start = turn.whole().end()

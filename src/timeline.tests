@@ -4,7 +4,6 @@ import ./supplies { Supplies }
 test "one thing happens at a time, and only the first thread is slowed" {
   supplies = Supplies { thread: 45, tail: 4, count: 14 }
   planned = plan.make(chart.parse("r = red\nu = blue\ng = green\nrg"), supplies, 3, :backslash)
-    else panic("45 cm is long enough")
   [red, green] = turns(planned, 10) else panic("there are two threads")
   expect red.part.floss.name == "red" and green.part.floss.name == "green"
   expect red.number == 1 and green.number == 1
