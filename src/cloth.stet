@@ -52,12 +52,16 @@ fn diagonal(stitch: Stitch, span: Span) -> Html {
   "<use href='#diagonal' transform='matrix({down.x - up.x} 0 0 {down.y - up.y} {point(up)})'>{smil.draw_stroke(span)}</use>\n"
 }
 
-// A stretch of thread on the back, with an outline so that pale colors show.
+// A stretch of thread that's thinner than a diagonal, with an outline so that pale colors show.
 fn strand(kind: Str, path: Str, span: Span) -> Html {
   """
     <g class="{kind}"><path d="{path}" pathLength="1" stroke="#5c4a33" stroke-width="25"/><path d="{path}" pathLength="1"/>{smil.draw_stroke(span)}</g>
 
     """
+}
+
+fn backstitch(stitch: Stitch, span: Span) -> Html {
+  strand("backstitch", "M{point(stitch.up())}L{point(stitch.down())}", span)
 }
 
 // It bows to one side on the way out and the other on the way back, since both use the same holes.
@@ -82,7 +86,11 @@ fn thread_on(side: Side, turn: Turn) -> Html {
   var parts = List<Html>()
   for index, stitch in turn.thread.stitches {
     if side == :front {
-      parts.push(diagonal(stitch, turn.stitch(index)))
+      parts.push(match stitch.stroke {
+        :diagonal(_, _) => diagonal(stitch, turn.stitch(index))
+        :backstitch(_) => backstitch(stitch, turn.stitch(index))
+      })
+
       continue
     }
 

@@ -68,7 +68,8 @@ fn key(plan: Plan) -> Html {
 
 // Names the thread that's in the needle, and shows it getting shorter.
 fn status(turn: Turn, supplies: Supplies) -> Html {
-  caption = "{turn.part.floss.name}, thread {turn.number} of {turn.part.threads_to_cut()}"
+  kind = if turn.is_backstitch { " backstitch" } else { "" }
+  caption = "{turn.part.floss.name}{kind}, thread {turn.number} of {turn.part.threads_to_cut()}"
   widths = gauge.millimeters_left(turn.thread, supplies)
     .map(left => F64(gauge_width * left) / F64(supplies.thread.units))
   fastening = Span { start: turn.sewing().end(), length: turn.whole().end() - turn.sewing().end() }
@@ -86,10 +87,15 @@ fn status(turn: Turn, supplies: Supplies) -> Html {
 }
 
 fn closing_caption(plan: Plan, turns: [Turn]) -> Html {
-  crosses = plan.flosses.sum(part => part.floss.crosses.size).with_noun("cross", "crosses")
+  var sewn = plan.flosses.sum(part => part.floss.crosses.size).with_noun("cross", "crosses")
+  backstitches = plan.flosses.sum(part => part.floss.backstitches.size)
+  if backstitches > 0 {
+    sewn.add(" and {backstitches.with_noun("backstitch", "backstitches")}")
+  }
+
   threads = turns.size.with_noun("thread", "threads")
   end = turns.last().map(turn => turn.whole().end()) else 0s
-  "<text x='44' y='846' font-size='30'>Finished: {crosses} from {threads}{smil.hide_until(end)}</text>"
+  "<text x='44' y='846' font-size='30'>Finished: {sewn} from {threads}{smil.hide_until(end)}</text>"
 }
 
 pub fn svg(plan: Plan, speed: Speed) -> Text {

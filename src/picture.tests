@@ -119,3 +119,19 @@ test "a title, a name and a caption keep clear of what's beside them" (runs: [(u
 test "a long thread count leaves less room for its name" {
   expect_words_fit("色".repeat(20), each(10, 100, 1000))
 }
+
+test "a backstitch is drawn over the crosses, from where the needle comes up" {
+  picture = picture_of("k = black Bark\nr = red\nkr\nbackstitch k: 0,0 2,1")
+  (front, some(back)) = picture.cut_text(`id="back"`) else panic("no back")
+  (below, some(above)) = front.cut_text("M200 100L0 0") else panic("no backstitch")
+  expect below.count("#diagonal") == 4 and above.count("#diagonal") == 0
+  expect front.count(`class="backstitch"`) == 1 and back.count(`class="backstitch"`) == 0
+  expect picture.contains("Bark, thread 1 of 2")
+    and picture.contains("Bark backstitch, thread 2 of 2")
+    and picture.contains("Finished: 2 crosses and 1 backstitch from 3 threads")
+}
+
+test "a chart with only backstitch is drawn" {
+  expect picture_of("k = black\n..\nbackstitch k: 0,0 2,0")
+    .contains("Finished: 0 crosses and 2 backstitches from 1 thread")
+}

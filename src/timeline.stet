@@ -3,9 +3,9 @@
 import ./plan { FlossPlan, Plan }
 import ./thread { Thread }
 
-pub type Speed = Int where 1 <= it <= 10_000  // Diagonals a second.
+pub type Speed = Int where 1 <= it <= 10_000  // Stitches a second.
 
-// The first thread teaches the method, so it's sewn no faster than this.
+// The first thread of each kind teaches its method, so it's sewn no faster than this.
 const teaching_speed = 2
 
 const opening_pause = 1s
@@ -15,10 +15,11 @@ pub data Span { start: Duration, length: Duration }
 
 pub fn Span.end(self) -> Duration { @start + @length }
 
-// One thread's turn. `number` counts its color's threads from 1.
+// One thread's turn. `number` counts its color's threads from 1, with those for crosses first.
 pub data Turn {
   part: read FlossPlan,
   number: Int,
+  is_backstitch: Bool,
   thread: read Thread,
   start: Duration,
   beat: Duration,
@@ -45,12 +46,17 @@ pub fn Turn.whole(self) -> Span {
 
 pub fn turns(plan: Plan, speed: Speed) -> List<Turn> {
   var all = List<Turn>(), start = opening_pause
-  for part in plan.flosses {
-    for index, thread in part.cross_threads {
-      beat = 500ms / if all.is_empty() { min(speed, teaching_speed) } else { speed }
-      turn = Turn { part, number: index + 1, thread, start, beat }
-      start = turn.whole().end()
-      all.push(turn)
+  for is_backstitch in [false, true] {
+    teaching_turn = all.size
+    for part in plan.flosses {
+      threads = if is_backstitch { part.backstitch_threads[..] } else { part.cross_threads[..] }
+      first_number = if is_backstitch { part.cross_threads.size + 1 } else { 1 }
+      for index, thread in threads {
+        beat = 500ms / if all.size == teaching_turn { min(speed, teaching_speed) } else { speed }
+        turn = Turn { part, number: first_number + index, is_backstitch, thread, start, beat }
+        start = turn.whole().end()
+        all.push(turn)
+      }
     }
   }
 

@@ -13,3 +13,13 @@ test "one thing happens at a time, and only the first thread is slowed" {
   expect red.sewing().end() == red.after_stitch(1).end()
   expect green.first_tail() == Span { start: 4250ms, length: 50ms }
 }
+
+test "backstitch comes after every cross, and only its first thread is slowed" {
+  text = "g = green\nr = red\nb = blue\nrb\nbackstitch r: 0,0 1,0\nbackstitch g: 0,1 1,1"
+  planned = plan.make(chart.parse(text), Supplies { thread: 45, tail: 4, count: 14 }, 3, :backslash)
+  all = turns(planned, 10)
+  expect all.map(turn => turn.part.floss.name) == ["red", "blue", "green", "red"]
+  expect all.map(turn => turn.is_backstitch) == [false, false, true, true]
+  expect all.map(turn => turn.number) == [1, 1, 1, 2]
+  expect all.map(turn => turn.beat.ms()) == [250, 50, 250, 50]
+}

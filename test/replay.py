@@ -2,9 +2,11 @@
 """Runs the built program, and checks the spec's rules on nothing but its SVG and its table."""
 import math
 import os
+import random
 import re
 import subprocess
 import xml.etree.ElementTree as xml
+from collections import Counter
 from dataclasses import dataclass
 from fractions import Fraction
 
@@ -38,19 +40,25 @@ def texts(group):
 
 
 class Thread:
-    """The parts of the picture that show one thread, and what its diagonals say about it."""
+    """The parts of the picture that show one thread, and what its stitches say about it."""
 
     def __init__(self, front, back, front_needle, back_needle, status, options):
         self.front, self.back, self.status = front, back, status
         self.needles = [front_needle, back_needle]
         self.color = front.get("stroke")
         self.diagonals, self.behind = front.findall(SVG + "use"), back.findall(SVG + "g")
+        self.backstitches = front.findall(SVG + "g")
+        self.stitches = self.diagonals + self.backstitches
+        assert bool(self.diagonals) != bool(self.backstitches), "a thread sews one kind of stitch"
 
         self.holes = []
         for diagonal in self.diagonals:
             dx, _, _, dy, x, y = numbers(diagonal.get("transform"))
             assert abs(dx) == abs(dy) == 1
             self.holes += [(x, y), (x + 100 * dx, y + 100 * dy)]
+        for backstitch in self.backstitches:
+            assert re.fullmatch(r"M\d+ \d+L\d+ \d+", backstitch[0].get("d"))
+            self.holes += path_ends(backstitch[0])
 
         # The millimeters of each stitch and jump in turn, rounded up to a thousandth of a square.
         self.lengths = []
@@ -72,24 +80,14 @@ def read_threads(root, options):
     return [Thread(*parts, options) for parts in zip(*layers)]
 
 
-def check_route(threads, rows, options):
+def check_route(threads, options):
     for before, after in zip(threads, threads[1:]):
         assert after.holes[0] != before.holes[-1], "a thread came up where the last one went down"
 
-    cloth = {}
     for thread in threads:
-        holes, laid = thread.holes, {}
-        for up, down in zip(holes[0::2], holes[1::2]):
-            square = (min(up[0], down[0]) / 100, min(up[1], down[1]) / 100)
-            slant = "backslash" if up[0] - down[0] == up[1] - down[1] else "slash"
-            laid.setdefault(square, []).append((thread.color, slant))
-
-        # A thread finishes what it starts, and no other thread goes over it.
-        assert laid and cloth.keys().isdisjoint(laid)
-        cloth.update(laid)
-
+        holes = thread.holes
         assert thread.back.get("stroke") == thread.color
-        assert len(thread.behind) == len(thread.diagonals) + 1
+        assert len(thread.behind) == len(thread.stitches) + 1
         for down, up, strand in zip(holes[1::2], holes[2::2], thread.behind[1:]):
             path = numbers(strand[0].get("d"))
             assert (tuple(path[:2]), tuple(path[-2:])) == (down, up)
@@ -101,6 +99,24 @@ def check_route(threads, rows, options):
 
         assert sum(thread.lengths) + 2 * options.tail_mm <= options.thread_mm
 
+    # All the crosses come first, and each kind of stitch is in the key's order.
+    order = [(bool(thread.backstitches), list(COLORS.values()).index(thread.color)) for thread in threads]
+    assert order == sorted(order)
+
+
+def check_crosses(threads, rows, options):
+    cloth = {}
+    for thread in [thread for thread in threads if thread.diagonals]:
+        holes, laid = thread.holes, {}
+        for up, down in zip(holes[0::2], holes[1::2]):
+            square = (min(up[0], down[0]) / 100, min(up[1], down[1]) / 100)
+            slant = "backslash" if up[0] - down[0] == up[1] - down[1] else "slash"
+            laid.setdefault(square, []).append((thread.color, slant))
+
+        # A thread finishes what it starts, and no other thread goes over it.
+        assert laid and cloth.keys().isdisjoint(laid)
+        cloth.update(laid)
+
     bottom = "slash" if options.top == "backslash" else "backslash"
     assert cloth == {
         (x, y): [(COLORS[symbol], bottom), (COLORS[symbol], options.top)]
@@ -109,8 +125,26 @@ def check_route(threads, rows, options):
         if symbol != "."
     }
 
-    colors = [thread.color for thread in threads]
-    assert colors == sorted(colors, key=list(COLORS.values()).index)
+
+def stitches_along(holes):
+    """Returns the stitches of a line in the chart, each as its two ends in the drawing."""
+    stitches = set()
+    for (x, y), (end_x, end_y) in zip(holes, holes[1:]):
+        steps = max(abs(end_x - x), abs(end_y - y))
+        points = [(x + Fraction(i * (end_x - x), steps), y + Fraction(i * (end_y - y), steps)) for i in range(steps + 1)]
+        passed = [(int(100 * x), int(100 * y)) for x, y in points if x.denominator == y.denominator == 1]
+        stitches.update(map(frozenset, zip(passed, passed[1:])))
+    return stitches
+
+
+def check_backstitch(threads, lines):
+    sewn = Counter(
+        (thread.color, frozenset(ends))
+        for thread in threads
+        if thread.backstitches
+        for ends in zip(thread.holes[0::2], thread.holes[1::2])
+    )
+    assert sewn == {(COLORS[symbol], ends): 1 for symbol, holes in lines for ends in stitches_along(holes)}
 
 
 def on_page(element, point, parents):
@@ -203,12 +237,19 @@ def check_strands(root, threads):
         start, end = path_ends(path)
         assert all(0 <= each < 25 for each in start) and all(75 < each <= 100 for each in end)
 
+    # A backstitch's outline shows around its floss, and is thinner than a diagonal's floss.
+    diagonal_width = float(root.find(".//*[@id='diagonal']")[1].get("stroke-width"))
+    floss_width = float(root.find(f".//*[@id='front']/{SVG}g").get("stroke-width"))
     for thread in threads:
-        assert {diagonal.get("href") for diagonal in thread.diagonals} == {"#diagonal"}
+        for outline, *_ in thread.backstitches:
+            assert floss_width < float(outline.get("stroke-width")) < diagonal_width
+            assert outline.get("stroke") == "#5c4a33"
+
+        assert all(diagonal.get("href") == "#diagonal" for diagonal in thread.diagonals)
         first, *jumps, last = thread.behind
         assert [each.get("class") for each in thread.behind] == ["tail", *["jump"] * len(jumps), "tail"]
         assert path_ends(first[0])[1] == thread.holes[0] and path_ends(last[0])[0] == thread.holes[-1]
-        for strand in thread.behind:
+        for strand in thread.behind + thread.backstitches:
             outline, floss = strand.findall(SVG + "path")
             assert floss.get("d") == outline.get("d") and floss.get("stroke") is None
 
@@ -246,10 +287,11 @@ def check_timing(root, threads, options):
 
     now = 1_000_000
     for index, thread in enumerate(threads):
-        # A diagonal and the jump after it take a beat each.
-        beat = 500_000 // (min(options.speed, 2) if index == 0 else options.speed)
+        # A stitch and the jump after it take a beat each. The first thread of each kind is slow.
+        teaches = index == 0 or (thread.backstitches and threads[index - 1].diagonals)
+        beat = 500_000 // (min(options.speed, 2) if teaches else options.speed)
         start = now
-        pairs = zip(thread.diagonals, thread.behind[1:])
+        pairs = zip(thread.stitches, thread.behind[1:])
         for stroke in [thread.behind[0]] + [each for pair in pairs for each in pair]:
             assert span(stroke, "stroke-dashoffset", values="1;0", fill="freeze") == (now, now + beat)
             now += beat
@@ -276,7 +318,7 @@ def check_timing(root, threads, options):
     assert hidden(root[-1]) == (0, now)
 
 
-def check_table(table, threads, rows, options):
+def check_table(table, threads, rows, lines, options):
     def centimeters(millimeters):
         return math.ceil(Fraction(millimeters, 10))
 
@@ -284,14 +326,16 @@ def check_table(table, threads, rows, options):
         crosses = sum(row.count(symbol) for row in rows)
         cut = [thread for thread in threads if thread.color == COLORS[symbol]]
         used = sum(sum(thread.lengths) + 2 * options.tail_mm for thread in cut)
-        return [crosses, len(cut), centimeters(len(cut) * options.thread_mm), centimeters(used)]
+        backstitches = sum(len(thread.backstitches) for thread in cut)
+        stitches = [crosses, backstitches] if lines else [crosses]
+        return [*stitches, len(cut), centimeters(len(cut) * options.thread_mm), centimeters(used)]
 
-    def line(name, crosses, cut, *lengths):
-        return [name, str(crosses), str(cut), *("{}.{:02} m".format(*divmod(cm, 100)) for cm in lengths)]
+    def line(name, *row):
+        return [name, *map(str, row[:-2]), *("{}.{:02} m".format(*divmod(cm, 100)) for cm in row[-2:])]
 
     colors = {symbol: figures(symbol) for symbol in COLORS}
     assert [re.split("  +", each) for each in table.splitlines()] == [
-        ["Color", "Crosses", "Threads", "To cut", "Used"],
+        ["Color", "Crosses", *(["Backstitches"] if lines else []), "Threads", "To cut", "Used"],
         *(line(f"Floss {symbol}", *colors[symbol]) for symbol in COLORS),
         line("Total", *map(sum, zip(*colors.values()))),
     ]
@@ -306,13 +350,16 @@ def check_key_and_captions(root, threads, options):
         assert row.find(SVG + "circle").get("fill") == color
         assert texts(row) == [f"Floss {symbol}", str(len(cut))]
         for number, thread in enumerate(cut, 1):
-            caption = f"Floss {symbol}, thread {number} of {len(cut)}"
+            kind = " backstitch" if thread.backstitches else ""
+            caption = f"Floss {symbol}{kind}, thread {number} of {len(cut)}"
             assert texts(thread.status) == [caption, "Thread left", "Fasten off"]
 
     crosses = sum(len(thread.diagonals) for thread in threads) // 2
+    backstitches = sum(len(thread.backstitches) for thread in threads)
     assert texts(root)[0] == root.find(SVG + "title").text == "R&B <sampler>"
-    assert texts(root)[-1] == "Finished: {} from {}".format(
+    assert texts(root)[-1] == "Finished: {}{} from {}".format(
         "1 cross" if crosses == 1 else f"{crosses:,} crosses",
+        {0: "", 1: " and 1 backstitch"}.get(backstitches, f" and {backstitches:,} backstitches"),
         "1 thread" if len(threads) == 1 else f"{len(threads):,} threads",
     )
 
@@ -331,11 +378,14 @@ def check_gauge(thread, options):
         assert abs(width - exact) < 0.050001  # It's written to one decimal place.
 
 
-def check(rows, **given):
+def check(rows, lines=(), **given):
+    """Each line of backstitch is a symbol and a list of holes."""
     with open("chart.txt", "w") as chart:
         chart.write("title: R&B <sampler>\n")
         chart.writelines(f"{symbol} = {color} Floss {symbol}\n" for symbol, color in COLORS.items())
         chart.write("\n".join(rows))
+        for symbol, holes in lines:
+            chart.write(f"\nbackstitch {symbol}: " + " ".join(f"{x},{y}" for x, y in holes))
     command = [os.environ["PROGRAM"], "chart.txt", "out.svg"]
     command += [f"--{name}={value}" for name, value in given.items()]
     table = subprocess.check_output(command, text=True)
@@ -343,12 +393,14 @@ def check(rows, **given):
 
     options = Options(**given)
     threads = read_threads(root, options)
-    check_route(threads, rows, options)
+    check_route(threads, options)
+    check_crosses(threads, rows, options)
+    check_backstitch(threads, lines)
     check_layout(root, threads, rows)
     check_tints(root, rows)
     check_strands(root, threads)
     check_timing(root, threads, options)
-    check_table(table, threads, rows, options)
+    check_table(table, threads, rows, lines, options)
     check_key_and_captions(root, threads, options)
     for thread in threads:
         check_gauge(thread, options)
@@ -361,6 +413,27 @@ def blotches(width, height):
     return ["".join(symbol(x, y) for x in range(width)) for y in range(height)]
 
 
+def outlines(rows):
+    """Each square's top and left sides, where they're the edge of a blotch, in the square's color."""
+    return [
+        (symbol, [(x, y), end])
+        for y, row in enumerate(rows)
+        for x, symbol in enumerate(row)
+        for beyond, end in [(rows[y - 1][x], (x + 1, y)), (row[x - 1], (x, y + 1))]
+        if symbol not in (".", beyond)
+    ]
+
+
+def scribbles(width, height):
+    """Lines that cross and go back over each other. No two colors have a stitch in common."""
+    dice, lines, owners = random.Random(1), [], {}
+    for symbol in "cab" * 20:
+        holes = dice.sample([(x, y) for x in range(width + 1) for y in range(height + 1)], 4)
+        if all(owners.setdefault(ends, symbol) == symbol for ends in stitches_along(holes)):
+            lines.append((symbol, holes + holes[-2:-1]))
+    return lines
+
+
 check(["a"], thread=9, jump=1)
 check(["a", "b"])  # The second color would start in the hole where the first one ends.
 check(blotches(30, 20), thread=12.5, jump=1, top="slash", speed=1)
@@ -368,3 +441,10 @@ check(blotches(30, 20), thread=1000000, jump=2000000, speed=10000)
 check(blotches(9, 41), thread=100, jump=7, tail=2.5, count=11, speed=30)
 check(blotches(41, 3), thread=0.7, tail=0, count=32, speed=7)
 check(blotches(250, 200))  # As large as a full-coverage picture.
+
+check(["."], [("c", [(0, 0), (1, 1)])])
+check(["a"], [("a", [(1, 1), (0, 0), (0, 1)])])  # It would start in the hole where the cross ends.
+check(blotches(12, 9), scribbles(12, 9))
+check(blotches(12, 9), scribbles(12, 9), thread=11, jump=1, top="slash", speed=1)
+check(blotches(30, 20), scribbles(30, 20), thread=1000000, jump=2000000, speed=10000)
+check(blotches(100, 80), outlines(blotches(100, 80)), thread=20, jump=5, tail=2.5, count=11)
