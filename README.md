@@ -3,6 +3,7 @@
 Plans the needle's route through a cross-stitch chart, saves an animated SVG of the front and the
 back, and prints how many threads to cut of each color. The needle goes out along a row laying the
 bottom diagonals, crosses them on the way back, and turns aside for crosses that it would strand.
+Any backstitch is sewn last.
 
     stet build
     tmp/main charts/fox.txt tmp/fox.svg --thread 45 --jump 3
@@ -31,7 +32,7 @@ own thread, so charts of many thousands of crosses play slowly.
 | `--tail CM` | 4 | What's kept at each end of a thread, for fastening |
 | `--count N` | 14 | The cloth's squares to the inch |
 | `--top NAME` | backslash | How the top diagonal slants: `backslash` or `slash` |
-| `--speed N` | 8 | Diagonals a second. The first thread goes at 2 or less, to show the method |
+| `--speed N` | 8 | Diagonals or backstitches a second. The first thread of each kind goes at 2 or less, to show the method |
 
 If the SVG goes to standard output, as with `/dev/stdout`, the table goes to standard error.
 
@@ -56,6 +57,47 @@ g = seagreen
 .gg
 rr.
 rr.
+```
+
+## Backstitch
+
+`backstitch K: 0,0 3,0 3,2` draws a line in color `K`, from each hole to the next. A hole is
+`COLUMN,ROW`, from `0,0` at the grid's top left corner to `WIDTH,HEIGHT` at its bottom right. Such
+lines may stand anywhere below their color's key line, and aren't rows. A chart with only backstitch
+still needs its grid.
+
+A line is split into stitches at every hole that it passes exactly through. So `0,0 3,0` is three
+stitches, `0,0 4,2` is two, and `0,0 7,1` is one. A stitch that's given twice in one color, either
+way round, is sewn once. Backstitch may lie over crosses or bare cloth, and never counts as a cross's
+diagonal.
+
+These are mistakes in the chart, and are reported with their line's number:
+- a symbol that isn't in the key above
+- fewer than two holes, or the same hole twice running
+- a hole that's badly written or off the grid
+- a stitch that an earlier line gave to another color
+
+Backstitch comes after all the crosses, in the key's order, on newly cut threads of its own. A line
+is worked from end to end: the needle comes up one stitch ahead, and goes down where it last came up.
+Where that would break a rule, the stitch is sewn the other way round. A thread goes on for as long as
+it can sew another backstitch of its color. `--thread` is refused, with exit 2, if it's too short for
+the longest backstitch and two tails.
+
+The count gets a `Backstitches` column, and a color's threads and lengths cover both kinds of stitch.
+The video numbers them together, as in "Bark backstitch, thread 8 of 14". The second sample is the
+fox with whiskers and an outline:
+
+    tmp/main charts/fox-whiskers.txt tmp/fox-whiskers.svg
+
+```text
+Color       Crosses  Backstitches  Threads   To cut     Used
+Fox orange      293             0       11   4.95 m   3.98 m
+Rust             71             0        5   2.25 m   1.18 m
+Snow            116             0        6   2.70 m   1.69 m
+Bark             46           184       14   6.30 m   2.64 m
+Moss             36             0        1   0.45 m   0.45 m
+Gold              6             0        2   0.90 m   0.22 m
+Total           568           184       39  17.55 m  10.16 m
 ```
 
 ## What's proved and what's tested

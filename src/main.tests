@@ -3,6 +3,7 @@ import server/scenarios { CommandResult, read_file, run_command }
 
 const readme: Str = embed "../README.md"
 const fox: Str = embed "../charts/fox.txt"
+const fox_with_whiskers: Str = embed "../charts/fox-whiskers.txt"
 const berry = "r = red Berry\ng = green Leaf\n.g.\nrrr\n"
 
 fn with_tool(scene: fn()) {
@@ -258,5 +259,12 @@ test "a thread has to be long enough for a cross, even with only backstitch" wit
     short = stitch("k = black\n.\nbackstitch k: 0,0 1,0\n", "--thread 8.8")
     expect short.exit_code == 2
     expect short.stderr.contains("--thread is too short for one cross and two tails")
+  })
+}
+
+test "the thread count of the fox with whiskers is the one in README.md" with scenarios {
+  with_tool(() => {
+    count = stitch(fox_with_whiskers).stdout
+    expect count.contains("Backstitches") and readme.contains("```text\n{count}```")
   })
 }
