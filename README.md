@@ -104,17 +104,20 @@ Total           568           184       39  17.55 m  10.16 m
 
 Proved of every route that's planned, for any chart and options:
 - Each cross of a color gets exactly two diagonals in that color, with the chosen slant on top. No
-  other square gets a stitch of it.
-- Every thread sews at least one cross, and finishes each that it starts.
-- The needle never comes up through the hole that it just went down, even with a new thread or color.
+  other square gets a diagonal of it.
+- Each backstitch of a color is sewn exactly once, in that color, and no other is sewn.
+- Every thread sews either only backstitch or only crosses, and at least one. It finishes each cross
+  that it starts.
+- The needle never comes up through the hole that it just went down, even with a new thread or color,
+  when all the crosses are sewn first and then all the backstitch.
 - No jump is longer than `--jump`.
 - A thread's stitches, jumps and two tails fit in `--thread`, which is refused only if it's too
-  short for one cross and two tails.
+  short for one cross and two tails, or for the longest backstitch and two tails.
 - Otherwise planning finishes with a route, and doesn't crash, unless memory runs out.
 
 Proved of what's worked out from the route:
-- The numbers for a color's row of the thread count are its crosses, its threads, their length as
-  cut and the length used, with each length rounded up to a centimeter.
+- The numbers for a color's row of the thread count are its crosses, its backstitches, its threads of
+  both kinds, their length as cut and the length used, with each length rounded up to a centimeter.
 - Each number for the Total row is the sum of its column. "To cut" is never less than "Used", in any
   row.
 - The gauge's readings count each stitch, jump and tail at its length, rounded down to a millimeter.
@@ -134,10 +137,14 @@ Where the proofs stop:
 
 Only tested:
 - Reading the chart and the options. Generated charts read back as they were drawn, or are refused
-  for an empty line or an uneven indent in the grid.
+  for an empty line or an uneven indent in the grid. This includes splitting a line of backstitch
+  into stitches, and finding its mistakes.
 - That routes are neat and thrifty, and the same on every run.
+- That a line of backstitch is worked from end to end, that its thread isn't ended while it could go
+  on, and that it doesn't change the crosses' route.
+- That the video sews the backstitch after the last cross, in the key's order.
 - That the table and the SVG are written without a crash, and show the planned route.
-  test/replay.py reads the SVG back, checks the rules above on its diagonals, and works out from
+  test/replay.py reads the SVG back, checks the rules above on its stitches, and works out from
   them the table, the key, the captions, the gauge, the back and the timing. It also checks the
   tints, and where things are on the page.
 - That a title or a name keeps clear of what's beside it, by the widths of one font.

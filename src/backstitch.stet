@@ -223,7 +223,17 @@ pub fn threads_for(
   lines = Lines(segments)
   var unsewn = copy segments, threads = List<Thread>(), last: Step? = none
   for start in segments {
+    invariant every segment in unsewn { _rest.has(segment) }
+    invariant is_progress(stitches_from(threads), segments, unsewn)
+    invariant always_changes_hole(stitches_from(threads))
+    invariant starts_clear_of(last_hole, stitches_from(threads))
+
+    spec unsewn_before = unsewn
     while unsewn.has(start) {
+      invariant every segment in unsewn { unsewn_before.has(segment) }
+      invariant is_progress(stitches_from(threads), segments, unsewn)
+      invariant always_changes_hole(stitches_from(threads))
+      invariant starts_clear_of(last_hole, stitches_from(threads))
       decreases unsewn.size
 
       first = lines.first_step(last, start, route.last_hole_after(threads, last_hole), unsewn)

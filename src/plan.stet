@@ -64,6 +64,66 @@ spec fn is_backstitched_exactly(part: FlossPlan) -> Bool {
   backstitch.sews_exactly(route.stitches_from(part.backstitch_threads), part.floss.backstitches)
 }
 
+// Returns each color with its crosses' threads, and the hole where the last of them went down.
+fn plan_crosses(flosses: [Floss], limits: Limits, top: Slant) -> (List<FlossPlan>, Hole?) {
+  claim route.always_changes_hole(cross_route(result.0))
+  claim result.1 == route.hole_after(cross_route(result.0), none)
+  claim result.0.size == flosses.size and every i, part in result.0 {
+    identical(part.floss, flosses[i]) and is_stitched_exactly(part, top)
+  }
+
+  claim every part in result.0 {
+    every thread in part.cross_threads {
+      thread.limits == limits and are_whole_crosses(thread.stitches, top)
+    }
+  }
+
+  var parts = List<FlossPlan>(), last_hole: Hole? = none
+  for floss in flosses {
+    invariant route.always_changes_hole(cross_route(parts))
+    invariant last_hole == route.hole_after(cross_route(parts), none)
+
+    cross_threads = route.threads_for(floss.crosses, limits, top, last_hole)
+    last_hole = route.last_hole_after(cross_threads, last_hole)
+    parts.push(FlossPlan { floss, cross_threads })
+  }
+
+  (parts, last_hole)
+}
+
+// Returns the colors with their backstitch threads too, and their crosses as they were.
+fn plan_backstitch(take crossed: List<FlossPlan>, limits: Limits, start: Hole?) -> List<FlossPlan> {
+  proved require route.always_changes_hole(cross_route(crossed))
+  proved require start == route.hole_after(cross_route(crossed), none)
+  proved require every part in crossed {
+    every segment in part.floss.backstitches { backstitch_length(segment) <= limits.length }
+  }
+
+  spec given = old crossed
+  claim route.always_changes_hole(whole_route(result))
+  claim result.size == given.size and every i, part in result {
+    identical(part.floss, given[i].floss) and part.cross_threads == given[i].cross_threads
+  }
+
+  claim every part in result { is_backstitched_exactly(part) }
+  claim every part in result {
+    every thread in part.backstitch_threads { thread.limits == limits and thread.stitches.size > 0 }
+  }
+
+  var parts = List<FlossPlan>(), last_hole = start
+  for index, part in take crossed {
+    invariant parts.size == index and cross_route(parts) == cross_route(given[..index])
+    invariant route.always_changes_hole(cross_route(given) + backstitch_route(parts))
+    invariant last_hole == route.hole_after(cross_route(given) + backstitch_route(parts), none)
+
+    backstitch_threads = backstitch.threads_for(part.floss.backstitches, limits, last_hole)
+    last_hole = route.last_hole_after(backstitch_threads, last_hole)
+    parts.push(FlossPlan { ..part, backstitch_threads })
+  }
+
+  parts
+}
+
 // What the thread is too short for, along with its two tails.
 pub table TooShort | needed: LogLine {
   for_cross        | "one cross"
@@ -110,30 +170,13 @@ pub fn make(chart: Chart, supplies: Supplies, jump: Jump, top: Slant) -> Plan {
   }
 
   length = supplies.usable_length() else fail TooShort.for_cross
-  for floss in chart.flosses {
-    if floss.backstitches.any(segment => backstitch_length(segment) > length) {
-      fail TooShort.for_backstitch
-    }
+  if chart.flosses.any(floss => floss.backstitches.any(at => backstitch_length(at) > length)) {
+    fail TooShort.for_backstitch
   }
 
   limits = Limits { length, jump }
-  var crossed = List<FlossPlan>(), last_hole: Hole? = none
-  for floss in chart.flosses {
-    invariant route.always_changes_hole(cross_route(crossed))
-    invariant last_hole == route.hole_after(cross_route(crossed), none)
-
-    cross_threads = route.threads_for(floss.crosses, limits, top, last_hole)
-    last_hole = route.last_hole_after(cross_threads, last_hole)
-    crossed.push(FlossPlan { floss, cross_threads })
-  }
-
-  var flosses = List<FlossPlan>()
-  for part in take crossed {
-    backstitch_threads = backstitch.threads_for(part.floss.backstitches, limits, last_hole)
-    last_hole = route.last_hole_after(backstitch_threads, last_hole)
-    flosses.push(FlossPlan { ..part, backstitch_threads })
-  }
-
+  (crossed, last_hole) = plan_crosses(chart.flosses, limits, top)
+  flosses = plan_backstitch(crossed, limits, last_hole)
   Plan { title: chart.title, width: chart.width, height: chart.height, supplies, flosses }
 }
 
