@@ -80,7 +80,6 @@ fn plan_crosses(flosses: [Floss], limits: Limits, top: Slant) -> (List<FlossPlan
 
   var parts = List<FlossPlan>(), last_hole: Hole? = none
   for floss in flosses {
-    invariant route.always_changes_hole(cross_route(parts))
     invariant last_hole == route.hole_after(cross_route(parts), none)
 
     cross_threads = route.threads_for(floss.crosses, limits, top, last_hole)

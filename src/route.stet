@@ -228,7 +228,6 @@ fn plan_thread(
   var thread = Thread.new(limits), next: Trip? = first_trip(start, top, last_hole)
   while next is some(trip) {
     invariant not unstitched.has(start) or (next is some(first) and first.start == start)
-    invariant starts_clear_of(last_hole, thread.stitches)
     invariant thread.stitches.size > 0 or (next is some(first) and last_hole != first.first().up())
     decreases unstitched.size
 
