@@ -48,3 +48,15 @@ arrived_apart
 
 # A thread count that standard error loses isn't taken for a success either.
 if [ -c /dev/full ] && "$PROGRAM" berry.txt /dev/stdout > printed.svg 2> /dev/full; then exit 1; fi
+
+# Backstitch around every square of a full-coverage picture.
+awk 'BEGIN {
+  print "k = black"
+  for (x = 0; x < 250; x++) row = row "."
+  for (y = 0; y < 200; y++) print row
+  for (y = 0; y <= 200; y++) print "backstitch k: 0," y " 250," y
+  for (x = 0; x <= 250; x++) print "backstitch k: " x ",0 " x ",200"
+}' > mesh.txt
+"$PROGRAM" mesh.txt mesh.svg > counts
+grep -q '^Total  *0  *100450 ' counts
+[ "$(grep -c 'class="backstitch"' mesh.svg)" = 100450 ]
