@@ -15,11 +15,21 @@ None.
 9. "To cut" is never less than "Used", in any row.
 10. Every backstitch on my chart is sewn exactly once, in its own color, after the last cross, and no
     other is sewn. Rules 3 to 6 hold for backstitch too.
+11. A leftover is only used for its own color and kind of stitch, and never if it's shorter than I
+    asked. Rules 3 to 6 hold for leftovers too.
+12. The count and the video agree on how many threads I cut.
+13. Without `--reuse`, every thread is newly cut, and the table and the SVG show nothing of leftovers.
 
 ## Other rules
 - Thread is in centimeters, as it's cut, and jumps are in squares. The cloth's count joins the two.
 - The top diagonal is `\` unless the stitcher asks for `/`.
-- The thread count is of lengths to cut. Each thread is newly cut, and what's left isn't used again.
+- The thread count is of lengths to cut, so a leftover adds to "Used" but not to "Threads" or "To cut".
+- A leftover that's as long as `--reuse` is still thrown away if it can't take two tails and the next
+  start's first cross or backstitch, since rule 4 outranks reusing it. So `--reuse 0` is accepted,
+  and reuses whatever can be sewn with.
+- A leftover starts where a newly cut thread would. It isn't taken to a shorter backstitch elsewhere.
+- A leftover that's too short for a cross is still used for backstitch, if that's its kind and it fits.
+- What's lost in rounding a leftover down isn't counted in "Used".
 - The route is neat and thrifty, and need not be the best possible.
 - A jump may pass behind bare cloth, since `--jump` is the stitcher's limit on that.
 - Colors are stitched in the key's order, first for their crosses and then again for their
