@@ -6,7 +6,7 @@ import ./grid { Hole, Slant, Square, Stitch }
 import ./layers { are_whole_crosses, whole_cross }
 import ./route
 import ./supplies { Supplies }
-import ./thread { Jump, Limits, Thread, backstitch_length, length_of }
+import ./thread { Jump, Limits, Thread, backstitch_length, cross_length, length_of }
 
 pub data FlossPlan {
   floss: Floss,
@@ -66,6 +66,7 @@ spec fn is_backstitched_exactly(part: FlossPlan) -> Bool {
 
 // Returns each color with its crosses' threads, and the hole where the last of them went down.
 fn plan_crosses(flosses: [Floss], limits: Limits, top: Slant) -> (List<FlossPlan>, Hole?) {
+  proved require limits.length >= cross_length
   claim route.always_changes_hole(cross_route(result.0))
   claim result.1 == route.hole_after(cross_route(result.0), none)
   claim result.0.size == flosses.size and every i, part in result.0 {

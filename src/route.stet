@@ -3,7 +3,7 @@
 // On the way, it turns aside for crosses that it would otherwise strand.
 import ./grid { Hole, Slant, Square, SquareIndex, Stitch, max_side, square_side }
 import ./layers { are_diagonals, are_whole_crosses, layers_on, whole_cross }
-import ./thread { Limits, Thread }
+import ./thread { Limits, Thread, cross_length }
 import ./trip { Trip }
 
 // Trips are compared by the thread that it takes to join them, plus these.
@@ -219,7 +219,7 @@ fn plan_thread(
   limits: Limits,
   top: Slant,
 ) -> Thread {
-  proved require unstitched.has(start)
+  proved require unstitched.has(start), limits.length >= cross_length
   claim result.limits == limits and not unstitched.has(start)
   claim is_progress([], result.stitches, old unstitched, unstitched, top)
   claim are_whole_crosses(result.stitches, top)
@@ -294,6 +294,7 @@ pub fn threads_for(
   top: Slant,
   last_hole: Hole? = none,
 ) -> List<Thread> {
+  proved require limits.length >= cross_length
   claim always_changes_hole(stitches_from(result))
   claim starts_clear_of(last_hole, stitches_from(result))
   claim every thread in result { thread.limits == limits }

@@ -49,6 +49,7 @@ fn expect_good_route(crosses: Set<Square>, limits: Limits, top: Slant) {
 
 type Row = u8
 type ShortLength = Int where 4630 <= it <= 200_000
+type AnyLength = Int where 4630 <= it <= 1_000_000_000_000
 type ShortJump = Int where 1 <= it <= 9
 
 test "any chart is stitched by the rules" (
@@ -69,10 +70,11 @@ test "any chart is stitched by the rules" (
 
 test "crosses anywhere, with any limits, are stitched by the rules" (
   squares: List<Square>,
-  limits: Limits,
+  length: AnyLength,
+  jump: thread.Jump,
   top: Slant,
 ) {
-  expect_good_route(Set.of(squares), limits, top)
+  expect_good_route(Set.of(squares), Limits { length, jump }, top)
 }
 
 test "the fox is stitched by the rules" {

@@ -1,7 +1,7 @@
 // Converts between the stitcher's centimeters and the lengths on the grid, which depend on how fine
 // the cloth is.
 import ./grid { square_side }
-import ./thread { UsableLength }
+import ./thread { UsableLength, cross_length }
 
 // These bounds are far beyond any real thread or cloth, and keep the arithmetic exact.
 pub type Centimeters = Decimal(1) where 0 <= it <= 1_000_000
@@ -21,15 +21,32 @@ pub spec fn Supplies.is_enough(self, millimeters: Int, length: Int) -> Bool {
   millimeters * 10 * 1000 * @count >= length * 254
 }
 
-// Whether this length of stitching and two tails fit in a thread as it's cut.
-pub spec fn Supplies.fits(self, length: Int) -> Bool {
-  @is_enough(@thread.units - 2 * @tail.units, length)
+// Whether this length of stitching and two tails fit in these millimeters of floss.
+pub spec fn Supplies.fits_in(self, millimeters: Int, length: Int) -> Bool {
+  @is_enough(millimeters - 2 * @tail.units, length)
 }
+
+// Whether they fit in a thread as it's cut.
+pub spec fn Supplies.fits(self, length: Int) -> Bool { @fits_in(@thread.units, length) }
 
 // A cross is two diagonals, four passes through the cloth, and a jump of one square.
 pub spec fn Supplies.fits_a_cross(self) -> Bool { @fits(2 * 1415 + 4 * 200 + 1000) }
 
-// Returns what's left between a thread's tails, or none if that's too short for one cross.
+// Returns what's left between the tails of a piece of floss, or none if that's less than `needed`.
+pub fn Supplies.between_tails(self, piece: Centimeters, needed: Int) -> UsableLength? {
+  require needed > 0
+  claim (result is not none) == @fits_in(piece.units, needed)
+  claim if result is some(length) {
+    length >= needed and @fits_in(piece.units, length) and not @fits_in(piece.units, length + 1)
+  }
+
+  millimeters = piece.units - 2 * @tail.units
+  length = millimeters * 10 * @count * square_side / tenth_millimeters_per_inch
+  if length >= needed { length } else { none }
+}
+
+// Returns what's left between a newly cut thread's tails, or none if that's too short for one
+// cross.
 pub fn Supplies.usable_length(self) -> UsableLength? {
   claim (result is not none) == @fits_a_cross()
 
@@ -37,8 +54,7 @@ pub fn Supplies.usable_length(self) -> UsableLength? {
   claim if result is some(length) { @millimeters_used(1, length) <= @thread.units }
   claim if result is some(length) { @fits(length) and not @fits(length + 1) }
 
-  millimeters = @thread.units - 2 * @tail.units
-  UsableLength.of(millimeters * 10 * @count * square_side / tenth_millimeters_per_inch)
+  @between_tails(@thread, cross_length)
 }
 
 // Converts a length on the grid, rounding up.

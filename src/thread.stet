@@ -2,6 +2,7 @@
 // keeps the rules, so the routers are free to propose anything.
 import ./grid { Segment, Square, Stitch, distance, max_side, square_side, squared_distance }
 import ./layers { are_diagonals, layers_after_splice, layers_on, whole_cross }
+import ./supplies { Centimeters, Supplies }
 import ./trip { Trip }
 
 // A fifth of a square for each of a stitch's two passes through the cloth.
@@ -26,10 +27,10 @@ pub proof fn stitch_length_is_enough(stitch: Stitch) {
 }
 
 // The least that a cross can take: two stitches and the jump between them.
-const cross_length = 2 * diagonal_length + square_side
+pub const cross_length = 2 * diagonal_length + square_side
 
 // How much of a thread can be stitched with, not counting its tails.
-pub type UsableLength = Int where cross_length <= it <= 1_000_000_000_000
+pub type UsableLength = Int where 0 <= it <= 1_000_000_000_000
 
 // The longest jump allowed behind the cloth, in squares, measured in a straight line.
 pub type Jump = Int where 1 <= it <= 2 * max_side
@@ -38,6 +39,7 @@ pub data Limits { length: UsableLength, jump: Jump }
 
 pub type Thread {
   pub readonly limits: Limits,
+  pub readonly leftover: Centimeters?,  // Its length with both tails, unless it's newly cut.
   pub readonly stitches: List<Stitch> = [],
   pub readonly used: Int = 0,
 }
@@ -105,7 +107,15 @@ proof fn length_with_shortest_jumps(stitches: [Stitch]) {
   if stitches.size > 1 { length_with_shortest_jumps(stitches[..stitches.size - 1]) }
 }
 
-pub fn Thread.new(limits: Limits) -> Thread { Thread { limits } }
+pub fn Thread.new(limits: Limits, leftover: Centimeters? = none) -> Thread {
+  Thread { limits, leftover }
+}
+
+pub fn Thread.is_newly_cut(self) -> Bool { @leftover is none }
+
+pub fn Thread.starting_length(self, supplies: Supplies) -> Centimeters {
+  @leftover else supplies.thread
+}
 
 pub fn Thread.left(self) -> Int { @limits.length - @used }
 
