@@ -1,6 +1,7 @@
 // Chooses the order of one color's backstitches. A thread follows a line of the chart to its end,
 // and then goes on to another, until it can sew no backstitch that's within a jump.
 import ./grid { Hole, Segment, Stitch, Stroke, max_side }
+import ./leftovers { Reuse, next_thread }
 import ./route { Reach, always_changes_hole, starts_clear_of, stitches_from }
 import ./thread { Limits, Thread, backstitch_length, jump_length }
 
@@ -186,18 +187,19 @@ pub spec fn sews_exactly(stitches: [Stitch], segments: Set<Segment>) -> Bool {
   }
 }
 
-// Returns a thread that begins with this step, and the step that it ends with.
+// Returns the thread once it's sewn from this step on, and the step that it ends with.
 fn Lines.plan_thread(
   self,
+  unused: Thread,
   first: Step,
   edit unsewn: Set<Segment>,
-  limits: Limits,
 ) -> (Thread, Step) {
-  proved require unsewn.has(first.segment), backstitch_length(first.segment) <= limits.length
-  claim result.0.limits == limits and result.0.stitches.first() == first.stitch()
+  proved require unused.stitches.size == 0, backstitch_length(first.segment) <= unused.limits.length
+  proved require unsewn.has(first.segment)
+  claim result.0.limits == unused.limits and result.0.stitches.first() == first.stitch()
   claim is_progress(result.0.stitches, old unsewn, unsewn) and unsewn.size < old unsewn.size
 
-  var thread = Thread.new(limits), step = first
+  var thread = copy unused, step = first
   loop {
     decreases unsewn.size
 
@@ -213,11 +215,19 @@ pub fn threads_for(
   segments: Set<Segment>,
   limits: Limits,
   last_hole: Hole? = none,
+  reuse: Reuse? = none,
 ) -> List<Thread> {
   proved require every segment in segments { backstitch_length(segment) <= limits.length }
   claim always_changes_hole(stitches_from(result))
   claim starts_clear_of(last_hole, stitches_from(result))
-  claim every thread in result { thread.limits == limits and thread.stitches.size > 0 }
+  claim every thread in result {
+    thread.limits.jump == limits.jump and thread.stitches.size > 0
+  }
+
+  claim every thread in result {
+    if thread.is_newly_cut() { thread.limits == limits }
+  }
+
   claim sews_exactly(stitches_from(result), segments)
 
   lines = Lines(segments)
@@ -237,7 +247,8 @@ pub fn threads_for(
       decreases unsewn.size
 
       first = lines.first_step(last, start, route.last_hole_after(threads, last_hole), unsewn)
-      (thread, ending) = lines.plan_thread(first, edit unsewn, limits)
+      unused = next_thread(threads, backstitch_length(first.segment), limits, reuse)
+      (thread, ending) = lines.plan_thread(unused, first, edit unsewn)
       threads.push(thread)
       last = ending
     }

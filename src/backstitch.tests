@@ -1,4 +1,5 @@
 import ./grid { segments_along }
+import ./supplies { Supplies }
 
 // Reads lines such as "00 30 32, 11 22", where each hole is a digit for its column and its row.
 fn segments_of(lines: Str) -> Set<Segment> {
@@ -158,4 +159,24 @@ test "a backstitch can cross the largest cloth, and end at its far corner" {
   ends = [Hole { x: 1, y: 0 }, Hole { x: 0, y: 1 }]
   segments = Set.of(ends.map(end => Segment.between(end, corner)))
   expect_good_route(segments, Limits { length: 5_000_000_000, jump: each(1, 2 * max_side) }, none)
+}
+
+// Returns the millimeters that each start begins with, when every leftover is wanted.
+fn starts_with_reuse(lines: Str, cut: supplies.Centimeters) -> List<Int> {
+  given = Supplies { thread: cut, tail: 4, count: 14 }
+  limits = Limits { length: given.usable_length() else panic("a cross fits"), jump: 1 }
+  threads_for(segments_of(lines), limits, reuse: Reuse { shortest: 0, supplies: given })
+    .map(each_one => each_one.starting_length(given).units)
+}
+
+test "a leftover that's too short for a cross is still used for a backstitch" {
+  // A backstitch of one square takes 2.54 mm.
+  expect starts_with_reuse("00 10, 50 60", 16.6) == [166, 83]
+  expect starts_with_reuse("00 10, 50 60", 16.5) == [165, 165]
+}
+
+test "a leftover that's too short for the next backstitch isn't kept for a shorter one" {
+  // The long stitch takes 13.6 mm.
+  expect starts_with_reuse("00 10, 04 75, 09 19", 17.6) == [176, 176, 176]
+  expect starts_with_reuse("00 10, 04 75, 09 19", 17.7) == [177, 94, 177]
 }

@@ -3,6 +3,7 @@
 // On the way, it turns aside for crosses that it would otherwise strand.
 import ./grid { Hole, Slant, Square, SquareIndex, Stitch, max_side, square_side }
 import ./layers { are_diagonals, are_whole_crosses, layers_on, whole_cross }
+import ./leftovers { Reuse, next_thread }
 import ./thread { Limits, Thread, cross_length }
 import ./trip { Trip }
 
@@ -213,19 +214,20 @@ fn first_trip(start: Square, top: Slant, last_hole: Hole?) -> Trip {
 }
 
 fn plan_thread(
+  unused: Thread,
   start: Square,
   last_hole: Hole?,
   edit unstitched: Set<Square>,
-  limits: Limits,
   top: Slant,
 ) -> Thread {
-  proved require unstitched.has(start), limits.length >= cross_length
-  claim result.limits == limits and not unstitched.has(start)
+  proved require unused.stitches.size == 0, unused.limits.length >= cross_length
+  proved require unstitched.has(start)
+  claim result.limits == unused.limits and not unstitched.has(start)
   claim is_progress([], result.stitches, old unstitched, unstitched, top)
   claim are_whole_crosses(result.stitches, top)
   claim starts_clear_of(last_hole, result.stitches)
 
-  var thread = Thread.new(limits), next: Trip? = first_trip(start, top, last_hole)
+  var thread = copy unused, next: Trip? = first_trip(start, top, last_hole)
   while next is some(trip) {
     invariant not unstitched.has(start) or (next is some(first) and first.start == start)
     invariant thread.stitches.size > 0 or (next is some(first) and last_hole != first.first().up())
@@ -243,7 +245,7 @@ fn plan_thread(
   }
 
   // At a dead end, spend what's left on anything that the thread passed by.
-  for reach in reaches(thread, 0, limits.jump) {
+  for reach in reaches(thread, 0, thread.limits.jump) {
     add_detours(edit thread, 0, reach, max_side, edit unstitched, top)
   }
 
@@ -293,11 +295,16 @@ pub fn threads_for(
   limits: Limits,
   top: Slant,
   last_hole: Hole? = none,
+  reuse: Reuse? = none,
 ) -> List<Thread> {
   proved require limits.length >= cross_length
   claim always_changes_hole(stitches_from(result))
   claim starts_clear_of(last_hole, stitches_from(result))
-  claim every thread in result { thread.limits == limits }
+  claim every thread in result { thread.limits.jump == limits.jump }
+  claim every thread in result {
+    if thread.is_newly_cut() { thread.limits == limits }
+  }
+
   claim every thread in result { are_whole_crosses(thread.stitches, top) }
   claim every square: Square {
     layers_from(square, result) == if crosses.has(square) { whole_cross(top) } else { [] }
@@ -315,7 +322,8 @@ pub fn threads_for(
 
     if unstitched.has(start) {
       needle = last_hole_after(threads, last_hole)
-      threads.push(plan_thread(start, needle, edit unstitched, limits, top))
+      unused = next_thread(threads, cross_length, limits, reuse)
+      threads.push(plan_thread(unused, start, needle, edit unstitched, top))
     }
   }
 

@@ -1,4 +1,5 @@
 import ./chart
+import ./supplies { Supplies }
 
 const fox: Str = embed "../charts/fox.txt"
 
@@ -121,4 +122,16 @@ test "the fox's orange takes few more threads than its length alone would" {
   // 293 crosses with a jump of one square after each stitch would fill 8.1 of these threads.
   orange = chart.parse(fox).flosses[0].crosses
   expect threads_for(orange, Limits { length: 203_937, jump: 3 }, :backslash).size <= 11
+}
+
+test "a leftover is worked like any other thread, for as far as it lasts" {
+  // 3 cm between the tails are enough for three crosses in a row. One leaves 11 mm, for one more.
+  given = Supplies { thread: 4, tail: 0.5, count: 14 }
+  limits = Limits { length: 16_535, jump: 3 }
+  crosses = crosses_of("x.....xxxx")
+  expect visits(threads_for(crosses, limits, :backslash)) == ["00 00", "60 70 80 80 70 60", "90 90"]
+
+  threads = threads_for(crosses, limits, :backslash, reuse: Reuse { shortest: 0, supplies: given })
+  expect visits(threads) == ["00 00", "60 60", "70 80 90 90 80 70"]
+  expect threads.map(each_one => each_one.leftover) == [none, 2.1, none]
 }
