@@ -4,8 +4,9 @@ import ./backstitch
 import ./chart { Chart, Floss }
 import ./grid { Hole, Slant, Square, Stitch }
 import ./layers { are_whole_crosses, whole_cross }
+import ./leftovers { Reuse }
 import ./route
-import ./supplies { Supplies }
+import ./supplies { Centimeters, Supplies }
 import ./thread { Jump, Limits, Thread, backstitch_length, cross_length, length_of }
 
 pub data FlossPlan {
@@ -16,7 +17,10 @@ pub data FlossPlan {
 
 spec fn FlossPlan.threads(self) -> [Thread] { @cross_threads + @backstitch_threads }
 
-pub fn FlossPlan.threads_to_cut(self) -> Size { @cross_threads.size + @backstitch_threads.size }
+pub fn FlossPlan.threads_to_cut(self) -> Size {
+  @cross_threads.count(thread => thread.is_newly_cut())
+    + @backstitch_threads.count(thread => thread.is_newly_cut())
+}
 
 pub type Plan {
   pub readonly title: Text,
@@ -47,7 +51,9 @@ spec fn backstitch_route(flosses: [FlossPlan]) -> [Stitch] {
 
 spec fn no_thread_runs_out(flosses: [FlossPlan], supplies: Supplies) -> Bool {
   every part in flosses {
-    every thread in part.threads() { supplies.fits(length_of(thread.stitches)) }
+    every thread in part.threads() {
+      supplies.fits_in(thread.starting_length(supplies).units, length_of(thread.stitches))
+    }
   }
 }
 
@@ -64,8 +70,17 @@ spec fn is_backstitched_exactly(part: FlossPlan) -> Bool {
   backstitch.sews_exactly(route.stitches_from(part.backstitch_threads), part.floss.backstitches)
 }
 
+spec fn is_within(thread: Thread, limits: Limits) -> Bool {
+  thread.limits.jump == limits.jump and if thread.is_newly_cut() { thread.limits == limits }
+}
+
 // Returns each color with its crosses' threads, and the hole where the last of them went down.
-fn plan_crosses(flosses: [Floss], limits: Limits, top: Slant) -> (List<FlossPlan>, Hole?) {
+fn plan_crosses(
+  flosses: [Floss],
+  limits: Limits,
+  top: Slant,
+  reuse: Reuse?,
+) -> (List<FlossPlan>, Hole?) {
   proved require limits.length >= cross_length
   claim route.always_changes_hole(cross_route(result.0))
   claim result.1 == route.hole_after(cross_route(result.0), none)
@@ -75,7 +90,7 @@ fn plan_crosses(flosses: [Floss], limits: Limits, top: Slant) -> (List<FlossPlan
 
   claim every part in result.0 {
     every thread in part.cross_threads {
-      thread.limits == limits and are_whole_crosses(thread.stitches, top)
+      is_within(thread, limits) and are_whole_crosses(thread.stitches, top)
     }
   }
 
@@ -83,7 +98,7 @@ fn plan_crosses(flosses: [Floss], limits: Limits, top: Slant) -> (List<FlossPlan
   for floss in flosses {
     invariant last_hole == route.hole_after(cross_route(parts), none)
 
-    cross_threads = route.threads_for(floss.crosses, limits, top, last_hole)
+    cross_threads = route.threads_for(floss.crosses, limits, top, last_hole, reuse)
     last_hole = route.last_hole_after(cross_threads, last_hole)
     parts.push(FlossPlan { floss, cross_threads })
   }
@@ -92,7 +107,12 @@ fn plan_crosses(flosses: [Floss], limits: Limits, top: Slant) -> (List<FlossPlan
 }
 
 // Returns the colors with their backstitch threads too, and their crosses as they were.
-fn plan_backstitch(take crossed: List<FlossPlan>, limits: Limits, start: Hole?) -> List<FlossPlan> {
+fn plan_backstitch(
+  take crossed: List<FlossPlan>,
+  limits: Limits,
+  start: Hole?,
+  reuse: Reuse?,
+) -> List<FlossPlan> {
   proved require route.always_changes_hole(cross_route(crossed))
   proved require start == route.hole_after(cross_route(crossed), none)
   proved require every part in crossed {
@@ -107,7 +127,9 @@ fn plan_backstitch(take crossed: List<FlossPlan>, limits: Limits, start: Hole?) 
 
   claim every part in result { is_backstitched_exactly(part) }
   claim every part in result {
-    every thread in part.backstitch_threads { thread.limits == limits and thread.stitches.size > 0 }
+    every thread in part.backstitch_threads {
+      is_within(thread, limits) and thread.stitches.size > 0
+    }
   }
 
   var parts = List<FlossPlan>(), last_hole = start
@@ -116,7 +138,7 @@ fn plan_backstitch(take crossed: List<FlossPlan>, limits: Limits, start: Hole?) 
     invariant route.always_changes_hole(cross_route(given) + backstitch_route(parts))
     invariant last_hole == route.hole_after(cross_route(given) + backstitch_route(parts), none)
 
-    backstitch_threads = backstitch.threads_for(part.floss.backstitches, limits, last_hole)
+    backstitch_threads = backstitch.threads_for(part.floss.backstitches, limits, last_hole, reuse)
     last_hole = route.last_hole_after(backstitch_threads, last_hole)
     parts.push(FlossPlan { ..part, backstitch_threads })
   }
@@ -136,7 +158,14 @@ spec fn fits_every_backstitch(chart: Chart, supplies: Supplies) -> Bool {
   }
 }
 
-pub fn make(chart: Chart, supplies: Supplies, jump: Jump, top: Slant) -> Plan {
+// Leftovers are used only if the shortest that's wanted is given.
+pub fn make(
+  chart: Chart,
+  supplies: Supplies,
+  jump: Jump,
+  top: Slant,
+  shortest_leftover: Centimeters? = none,
+) -> Plan {
   claim never panics
   claim terminates
   claim succeeds == (supplies.fits_a_cross() and fits_every_backstitch(chart, supplies))
@@ -164,7 +193,8 @@ pub fn make(chart: Chart, supplies: Supplies, jump: Jump, top: Slant) -> Plan {
   claim if succeeds {
     every part in result.flosses {
       every thread in part.threads() {
-        thread.limits.jump == jump and supplies.usable_length() == thread.limits.length
+        thread.limits.jump == jump
+          and if thread.is_newly_cut() { supplies.usable_length() == thread.limits.length }
       }
     }
   }
@@ -175,8 +205,9 @@ pub fn make(chart: Chart, supplies: Supplies, jump: Jump, top: Slant) -> Plan {
   }
 
   limits = Limits { length, jump }
-  (crossed, last_hole) = plan_crosses(chart.flosses, limits, top)
-  flosses = plan_backstitch(crossed, limits, last_hole)
+  reuse = shortest_leftover.map(shortest => Reuse { shortest, supplies })
+  (crossed, last_hole) = plan_crosses(chart.flosses, limits, top, reuse)
+  flosses = plan_backstitch(crossed, limits, last_hole, reuse)
   Plan { title: chart.title, width: chart.width, height: chart.height, supplies, flosses }
 }
 
@@ -218,11 +249,11 @@ fn tally(part: FlossPlan, supplies: Supplies) -> Tally {
   proved require every thread in part.threads() { supplies.fits(length_of(thread.stitches)) }
   claim result.crosses == part.floss.crosses.size
   claim result.backstitches == part.floss.backstitches.size
-  claim result.threads == part.threads().size
+  claim result.threads == part.threads().count(thread => thread.is_newly_cut())
 
   // Each length is the least number of centimeters that's enough.
   spec stitched = length_stitched(part.threads())
-  spec used_between_tails = 10 * result.used.units - 2 * supplies.tail.units * result.threads
+  spec used_between_tails = 10 * result.used.units - 2 * supplies.tail.units * part.threads().size
   claim 0 <= 10 * result.to_cut.units - result.threads * supplies.thread.units < 10
   claim supplies.is_enough(used_between_tails, stitched)
     and not supplies.is_enough(used_between_tails - 10, stitched)
@@ -232,6 +263,7 @@ fn tally(part: FlossPlan, supplies: Supplies) -> Tally {
 
   proof threads_add_up(part.threads(), supplies)
   threads = part.threads_to_cut()
+  starts = part.cross_threads.size + part.backstitch_threads.size
   stitched_length = part.cross_threads.sum(thread => thread.used)
     + part.backstitch_threads.sum(thread => thread.used)
   Tally {
@@ -239,7 +271,7 @@ fn tally(part: FlossPlan, supplies: Supplies) -> Tally {
     backstitches: part.floss.backstitches.size,
     threads,
     to_cut: meters(threads * supplies.thread.units),
-    used: meters(supplies.millimeters_used(threads, stitched_length)),
+    used: meters(supplies.millimeters_used(starts, stitched_length)),
   }
 }
 

@@ -31,6 +31,7 @@ test "the table adds up as it's printed, and never has less to cut than is used"
   spare: SpareMillimeters,
   tail: TailMillimeters,
   count: Count,
+  reuse: SpareMillimeters?,
 ) {
   var text = "r = red\ng = green\nb = blue\nr...."
   for row in cells {
@@ -44,7 +45,8 @@ test "the table adds up as it's printed, and never has less to cut than is used"
     count,
   }
 
-  planned = make(chart.parse(text), given, 2, :backslash)
+  shortest = reuse.map(millimeters => Centimeters.units(millimeters))
+  planned = make(chart.parse(text), given, 2, :backslash, shortest)
   rows = planned.thread_count().lines()[1..].map(row => figures_printed(row))
   expect rows.size == 4
   expect rows[3] == List.filled_by(4, column => rows[..3].sum(row => row[column]))
@@ -89,4 +91,24 @@ test "the crosses' route is the same with or without backstitch" {
   outlined = make(chart.parse("{crosses}\nbackstitch r: 0,0 2,2 3,0"), given, 3, :slash)
   expect outlined.flosses.map(part => part.cross_threads)
     == plain.flosses.map(part => part.cross_threads)
+}
+
+test "the count cuts only new threads, but uses the tails of every start" {
+  given = Supplies { thread: 45, tail: 4, count: 14 }
+  expect make(chart.parse("r = red\nr....r....r"), given, 3, :backslash, 15).thread_count() == """
+    Color  Crosses  Threads  To cut    Used
+    red          3        1  0.45 m  0.27 m
+    Total        3        1  0.45 m  0.27 m
+
+    """
+}
+
+test "a leftover isn't passed to another color or kind of stitch, even one of the same shade" {
+  lines = "backstitch a: 0,0 1,0\nbackstitch a: 6,0 7,0\nbackstitch b: 0,1 1,1"
+  pattern = chart.parse("a = red\nb = red\nab....a\n{lines}")
+  planned = make(pattern, Supplies { thread: 45, tail: 4, count: 14 }, 3, :backslash, 0)
+  expect planned.flosses.map(part => part.cross_threads.map(each_one => each_one.leftover))
+    == [[none, 36.1], [none]]
+  expect planned.flosses.map(part => part.backstitch_threads.map(each_one => each_one.leftover))
+    == [[none, 36.7], [none]]
 }

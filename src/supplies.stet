@@ -64,9 +64,9 @@ pub fn Supplies.millimeters(self, length: Int) -> Int {
   (length * tenth_millimeters_per_inch).ceil_div(10 * @count * square_side)
 }
 
-// Returns the millimeters of floss in these threads and their tails.
-pub fn Supplies.millimeters_used(self, threads: Size, stitched_length: Int) -> Int {
-  @millimeters(stitched_length) + 2 * @tail.units * threads
+// Returns the millimeters of floss in this stitching, and in the two tails of each start.
+pub fn Supplies.millimeters_used(self, starts: Size, stitched_length: Int) -> Int {
+  @millimeters(stitched_length) + 2 * @tail.units * starts
 }
 
 // Ten inches of 14-count cloth are 140 squares.
