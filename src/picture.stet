@@ -69,7 +69,8 @@ fn key(plan: Plan) -> Html {
 // Names the thread that's in the needle, and shows it getting shorter.
 fn status(turn: Turn, supplies: Supplies) -> Html {
   kind = if turn.is_backstitch { " backstitch" } else { "" }
-  caption = "{turn.part.floss.name}{kind}, thread {turn.number} of {turn.part.threads_to_cut()}"
+  rest = if turn.thread.is_newly_cut() { "" } else { "rest of " }
+  caption = "{turn.part.floss.name}{kind}, {rest}thread {turn.number} of {turn.threads_to_cut}"
   widths = gauge.millimeters_left(turn.thread, supplies)
     .map(left => F64(gauge_width * left) / F64(supplies.thread.units))
   fastening = Span { start: turn.sewing().end(), length: turn.whole().end() - turn.sewing().end() }
@@ -93,7 +94,7 @@ fn closing_caption(plan: Plan, turns: [Turn]) -> Html {
     sewn.add(" and {backstitches.with_noun("backstitch", "backstitches")}")
   }
 
-  threads = turns.size.with_noun("thread", "threads")
+  threads = plan.flosses.sum(part => part.threads_to_cut()).with_noun("thread", "threads")
   end = turns.last().map(turn => turn.whole().end()) else 0s
   "<text x='44' y='846' font-size='30'>Finished: {sewn} from {threads}{smil.hide_until(end)}</text>"
 }

@@ -1,8 +1,9 @@
 import ./chart
+import ./supplies { Centimeters }
 
-fn picture_of(text: Str) -> Text {
+fn picture_of(text: Str, reuse: Centimeters? = none) -> Text {
   supplies = Supplies { thread: 45, tail: 4, count: 14 }
-  svg(plan.make(chart.parse(text), supplies, 3, :backslash), 10)
+  svg(plan.make(chart.parse(text), supplies, 3, :backslash, reuse), 10)
 }
 
 test "the front has both diagonals, the top one last, and the back has the jump between them" {
@@ -134,4 +135,23 @@ test "a backstitch is drawn over the crosses, from where the needle comes up" {
 test "a chart with only backstitch is drawn" {
   expect picture_of("k = black\n..\nbackstitch k: 0,0 2,0")
     .contains("Finished: 0 crosses and 2 backstitches from 1 thread")
+}
+
+test "a leftover is the rest of its thread, and isn't counted in the key or the closing words" {
+  lines = "backstitch k: 0,0 1,0\nbackstitch k: 9,0 10,0"
+  picture = picture_of("k = black Bark\nk....k....k\n{lines}", reuse: 30)
+  expect picture.count(">Bark, thread 1 of 3<") == 1
+  expect picture.count(">Bark, rest of thread 1 of 3<") == 1
+  expect picture.count(">Bark, thread 2 of 3<") == 1
+  expect picture.count(">Bark backstitch, thread 3 of 3<") == 1
+  expect picture.count(">Bark backstitch, rest of thread 3 of 3<") == 1
+  expect picture.contains(`text-anchor="end">3</text>`)
+  expect picture.contains("Finished: 3 crosses and 2 backstitches from 3 threads")
+}
+
+test "a leftover's gauge begins at its length, on the scale of a whole thread" {
+  // The first thread ends at 361 mm of 450.
+  picture = picture_of("r = red\nr....r", reuse: 15)
+  expect picture.contains("values='610.0;555.8;550.4;547.6;543.6;489.4'")
+  expect picture.contains("values='489.4;435.1;429.7;427.0;422.9;368.7'")
 }

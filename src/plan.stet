@@ -7,7 +7,9 @@ import ./layers { are_whole_crosses, whole_cross }
 import ./leftovers { Reuse }
 import ./route
 import ./supplies { Centimeters, Supplies }
-import ./thread { Jump, Limits, Thread, backstitch_length, cross_length, length_of }
+import ./thread {
+  Jump, Limits, Thread, backstitch_length, count_newly_cut, cross_length, length_of,
+}
 
 pub data FlossPlan {
   floss: Floss,
@@ -18,8 +20,7 @@ pub data FlossPlan {
 spec fn FlossPlan.threads(self) -> [Thread] { @cross_threads + @backstitch_threads }
 
 pub fn FlossPlan.threads_to_cut(self) -> Size {
-  @cross_threads.count(thread => thread.is_newly_cut())
-    + @backstitch_threads.count(thread => thread.is_newly_cut())
+  count_newly_cut(@cross_threads) + count_newly_cut(@backstitch_threads)
 }
 
 pub type Plan {

@@ -113,6 +113,8 @@ pub fn Thread.new(limits: Limits, leftover: Centimeters? = none) -> Thread {
 
 pub fn Thread.is_newly_cut(self) -> Bool { @leftover is none }
 
+pub fn count_newly_cut(threads: [Thread]) -> Size { threads.count(thread => thread.is_newly_cut()) }
+
 pub fn Thread.starting_length(self, supplies: Supplies) -> Centimeters {
   @leftover else supplies.thread
 }

@@ -1,7 +1,7 @@
 // When each thread is sewn. A thread's time is a run of equal beats, which alternate between the
 // sides: its first tail on the back, a stitch on the front, a jump, and so on to its last tail.
 import ./plan { FlossPlan, Plan }
-import ./thread { Thread }
+import ./thread { Thread, count_newly_cut }
 
 pub type Speed = Int where 1 <= it <= 10_000  // Stitches a second.
 
@@ -15,10 +15,12 @@ pub data Span { start: Duration, length: Duration }
 
 pub fn Span.end(self) -> Duration { @start + @length }
 
-// One thread's turn. `number` counts its color's threads from 1, with those for crosses first.
+// One thread's turn. `number` counts its color's newly cut threads from 1, with those for crosses
+// first. A leftover has the number of the thread that it's the rest of.
 pub data Turn {
   part: read FlossPlan,
   number: Int,
+  threads_to_cut: Int,  // The color's, so that each caption doesn't count them again.
   is_backstitch: Bool,
   thread: read Thread,
   start: Duration,
@@ -50,10 +52,12 @@ pub fn turns(plan: Plan, speed: Speed) -> List<Turn> {
     teaching_turn = all.size
     for part in plan.flosses {
       threads = if is_backstitch { part.backstitch_threads[..] } else { part.cross_threads[..] }
-      first_number = if is_backstitch { part.cross_threads.size + 1 } else { 1 }
-      for index, thread in threads {
+      threads_to_cut = part.threads_to_cut()
+      var number = if is_backstitch { count_newly_cut(part.cross_threads) } else { 0 }
+      for thread in threads {
+        if thread.is_newly_cut() { number += 1 }
         beat = 500ms / if all.size == teaching_turn { min(speed, teaching_speed) } else { speed }
-        turn = Turn { part, number: first_number + index, is_backstitch, thread, start, beat }
+        turn = Turn { part, number, threads_to_cut, is_backstitch, thread, start, beat }
         start = turn.whole().end()
         all.push(turn)
       }

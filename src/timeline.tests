@@ -23,3 +23,12 @@ test "backstitch comes after every cross, and only its first thread is slowed" {
   expect all.map(turn => turn.number) == [1, 1, 1, 2]
   expect all.map(turn => turn.beat.ms()) == [250, 50, 250, 50]
 }
+
+test "the rest of a slow first thread keeps its number, and is sewn at the usual speed" {
+  text = "r = red\nr....r....r\nbackstitch r: 0,0 1,0\nbackstitch r: 9,0 10,0"
+  supplies = Supplies { thread: 45, tail: 4, count: 14 }
+  planned = plan.make(chart.parse(text), supplies, 3, :backslash, 30)
+  all = turns(planned, 10)
+  expect all.map(turn => turn.number) == [1, 1, 2, 3, 3]
+  expect all.map(turn => turn.beat.ms()) == [250, 50, 50, 250, 50]
+}
