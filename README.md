@@ -30,6 +30,7 @@ own thread, so charts of many thousands of crosses play slowly.
 | `--thread CM` | 45 | The length that each thread is cut to |
 | `--jump SQUARES` | 3 | The longest jump behind the cloth, in a straight line from hole to hole |
 | `--tail CM` | 4 | What's kept at each end of a thread, for fastening |
+| `--reuse CM` | off | The shortest leftover that's used for the color's next start |
 | `--count N` | 14 | The cloth's squares to the inch |
 | `--top NAME` | backslash | How the top diagonal slants: `backslash` or `slash` |
 | `--speed N` | 8 | Diagonals or backstitches a second. The first thread of each kind goes at 2 or less, to show the method |
@@ -77,7 +78,7 @@ These are mistakes in the chart, and are reported with their line's number:
 - a hole that's badly written or off the grid
 - a stitch that an earlier line gave to another color
 
-Backstitch comes after all the crosses, in the key's order, on newly cut threads of its own. A line
+Backstitch comes after all the crosses, in the key's order, on threads of its own. A line
 is worked from end to end: the needle comes up one stitch ahead, and goes down where it last came up.
 Where that would break a rule, the stitch is sewn the other way round. A thread goes on for as long as
 it can sew another backstitch of its color. `--thread` is refused, with exit 2, if it's too short for
@@ -98,6 +99,36 @@ Bark             46           184       14   6.30 m   2.64 m
 Moss             36             0        1   0.45 m   0.45 m
 Gold              6             0        2   0.90 m   0.22 m
 Total           568           184       39  17.55 m  10.16 m
+```
+
+## Leftovers
+
+With `--reuse CM`, a thread that's fastened off with at least that much left makes the color's next
+start, and no new thread is cut. Shorter leftovers are thrown away, and so is one that's too short for
+two tails and the next cross or backstitch. None is kept for later, so each color's crosses and its
+backstitch both begin on a newly cut thread. A `--reuse` that's longer than `--thread` reuses nothing.
+
+A leftover is the length that the thread started with, less its stitches, jumps and two tails, rounded
+down to a millimeter. On the usual settings, one lone cross leaves 36.1 cm. It's worked like any other
+thread, with two tails of its own, and what it leaves may be used again in turn.
+
+`Threads` and `To cut` cover only what's newly cut, while `Used` has the two tails of every start. The
+video also counts only newly cut threads. It captions a leftover as in "Bark, rest of thread 2 of 8",
+begins the gauge at its length, and sews it at the usual speed.
+
+On the fox with whiskers, `--reuse 15` saves 12 of the 39 threads, or 5.40 m of the 17.55 m:
+
+    tmp/main charts/fox-whiskers.txt tmp/fox-whiskers.svg --reuse 15
+
+```text
+Color       Crosses  Backstitches  Threads   To cut     Used
+Fox orange      293             0        9   4.05 m   3.97 m
+Rust             71             0        4   1.80 m   1.26 m
+Snow            116             0        4   1.80 m   1.77 m
+Bark             46           184        8   3.60 m   2.64 m
+Moss             36             0        1   0.45 m   0.45 m
+Gold              6             0        1   0.45 m   0.22 m
+Total           568           184       27  12.15 m  10.31 m
 ```
 
 ## What's proved and what's tested

@@ -19,6 +19,7 @@ data Options {
   thread: Centimeters = 45,  // the length that each thread is cut to
   jump: Jump = 3,            // the longest jump allowed behind the cloth
   tail: Centimeters = 4,     // the length to keep at each end of a thread, for fastening
+  reuse: Centimeters?,       // start again with a leftover that's at least this long
   count: ClothCount = 14,    // the cloth's squares to the inch
   top: Slant = :backslash,   // how the top diagonal slants
   speed: Speed = 8,          // how many diagonals the animation sews in a second
@@ -30,6 +31,7 @@ Options is cli.Cli {
   thread as "--thread CM",
   jump as "--jump SQUARES",
   tail as "--tail CM",
+  reuse as "--reuse CM",
   top as "--top"
 }
 
@@ -40,11 +42,12 @@ fn report_error(exit_code: u8, message: Str) -> u8 {
 
 fn main() -> u8 {
   // The route is planned and drawn with the options just as they were given.
-  claim before plan.make(_, given, jump, top) {
+  claim before plan.make(_, given, jump, top, reuse) {
     any cli.read<Options>(_, _, _, _, _) returned asked {
       given == Supplies { thread: asked.thread, tail: asked.tail, count: asked.count }
         and jump == asked.jump
         and top == asked.top
+        and reuse == asked.reuse
     }
   }
 
@@ -78,7 +81,7 @@ fn main() -> u8 {
   }
 
   supplies = Supplies { thread: options.thread, tail: options.tail, count: options.count }
-  planned = plan.make(pattern, supplies, options.jump, options.top) catch e {
+  planned = plan.make(pattern, supplies, options.jump, options.top, options.reuse) catch e {
     return cli.report(cli.invalid("needle", "--thread is too short for {e.needed} and two tails"))
   }
 

@@ -264,7 +264,73 @@ test "a thread has to be long enough for a cross, even with only backstitch" wit
 
 test "the thread count of the fox with whiskers is the one in README.md" with scenarios {
   with_tool(() => {
-    count = stitch(fox_with_whiskers).stdout
+    count = stitch(fox_with_whiskers, each("", "--reuse 15")).stdout
     expect count.contains("Backstitches") and readme.contains("```text\n{count}```")
+  })
+}
+
+test "lone crosses share a thread only if leftovers are asked for" with scenarios {
+  (options, figures) = each(("--reuse 15", "2  0.90 m"), ("", "6  2.70 m"))
+  count = """
+    Color  Crosses  Threads  To cut    Used
+    red          6        {figures}  0.54 m
+    Total        6        {figures}  0.54 m
+
+    """
+  with_tool(() => {
+    expect stitch("r = red\nr....r....r....r....r....r\n", options)
+      == CommandResult { stdout: count }
+  })
+}
+
+test "a leftover is used only if it's as long as --reuse, to the millimeter" with scenarios {
+  (reuse, figures) = each(("27.2", "1  0.45 m"), ("27.3", "2  0.90 m"), ("50", "3  1.35 m"))
+  count = """
+    Color  Crosses  Threads  To cut    Used
+    red          3        {figures}  0.27 m
+    Total        3        {figures}  0.27 m
+
+    """
+  with_tool(() => {
+    expect stitch("r = red\nr....r....r\n", "--reuse {reuse}") == CommandResult { stdout: count }
+  })
+}
+
+test "each color and kind of stitch begins on a newly cut thread" with scenarios {
+  count = """
+    Color  Crosses  Backstitches  Threads  To cut    Used
+    red          1             2        2  0.90 m  0.26 m
+    black        1             0        1  0.45 m  0.09 m
+    Total        2             2        3  1.35 m  0.35 m
+
+    """
+  text = "r = red\nk = black\nrk........\nbackstitch r: 0,0 1,0\nbackstitch r: 9,0 10,0\n"
+  with_tool(() => {
+    expect stitch(text, "--reuse 15") == CommandResult { stdout: count }
+  })
+}
+
+test "backstitch uses leftovers, measured by the thread, tail and cloth given" with scenarios {
+  count = """
+    Color  Crosses  Backstitches  Threads  To cut    Used
+    black        0             4        2  0.60 m  0.22 m
+    Total        0             4        2  0.60 m  0.22 m
+
+    """
+  text = "k = black\n....\n....\n....\n....\nbackstitch k: 0,4 4,0\n"
+  options = "--jump 1 --thread 30 --tail 2.5 --count 11 --reuse 15"
+  with_tool(() => {
+    expect stitch(text, options) == CommandResult { stdout: count }
+  })
+}
+
+test "--reuse is written like --tail, and is in --help" with scenarios {
+  with_tool(() => {
+    for length in ["plenty", "-1", "1.25"] {
+      refused = stitch("r = red\nr....r....r\n", "--reuse={length}")
+      expect refused.exit_code == 2 and refused.stdout == "" and refused.stderr.contains("--reuse")
+    }
+
+    expect run_command("--help").stdout.contains("--reuse CM")
   })
 }
