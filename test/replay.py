@@ -23,6 +23,7 @@ class Options:
     thread: float = 45
     jump: int = 3
     tail: float = 4
+    reuse: float = math.inf
     count: int = 14
     top: str = "backslash"
     speed: int = 8
@@ -80,6 +81,22 @@ def read_threads(root, options):
     return [Thread(*parts, options) for parts in zip(*layers)]
 
 
+def follow_leftovers(threads, options):
+    """Works out from the stitches alone which threads are newly cut, and what each starts with."""
+    one_cross = Fraction((2 * 1815 + 1000) * 254, 10_000 * options.count)
+    left, last_kind = 0, None
+    for thread in threads:
+        kind = (thread.color, bool(thread.backstitches))
+        needed = 2 * options.tail_mm + (thread.lengths[0] if thread.backstitches else one_cross)
+        thread.is_leftover = kind == last_kind and left / 10 >= options.reuse and left >= needed
+        thread.start_mm = left if thread.is_leftover else options.thread_mm
+        left, last_kind = math.floor(thread.start_mm - sum(thread.lengths) - 2 * options.tail_mm), kind
+
+
+def count_cut(threads):
+    return sum(not thread.is_leftover for thread in threads)
+
+
 def check_route(threads, options):
     for before, after in zip(threads, threads[1:]):
         assert after.holes[0] != before.holes[-1], "a thread came up where the last one went down"
@@ -97,7 +114,7 @@ def check_route(threads, options):
             stops = needle.find(SVG + "animateTransform").get("values").split(";")
             assert [tuple(numbers(stop)) for stop in stops] == [holes[0], *holes, holes[-1]]
 
-        assert sum(thread.lengths) + 2 * options.tail_mm <= options.thread_mm
+        assert sum(thread.lengths) + 2 * options.tail_mm <= thread.start_mm
 
     # All the crosses come first, and each kind of stitch is in the key's order.
     order = [(bool(thread.backstitches), list(COLORS.values()).index(thread.color)) for thread in threads]
@@ -324,11 +341,12 @@ def check_table(table, threads, rows, lines, options):
 
     def figures(symbol):
         crosses = sum(row.count(symbol) for row in rows)
-        cut = [thread for thread in threads if thread.color == COLORS[symbol]]
-        used = sum(sum(thread.lengths) + 2 * options.tail_mm for thread in cut)
-        backstitches = sum(len(thread.backstitches) for thread in cut)
+        starts = [thread for thread in threads if thread.color == COLORS[symbol]]
+        cut = count_cut(starts)
+        used = sum(sum(thread.lengths) + 2 * options.tail_mm for thread in starts)
+        backstitches = sum(len(thread.backstitches) for thread in starts)
         stitches = [crosses, backstitches] if lines else [crosses]
-        return [*stitches, len(cut), centimeters(len(cut) * options.thread_mm), centimeters(used)]
+        return [*stitches, cut, centimeters(cut * options.thread_mm), centimeters(used)]
 
     def line(name, *row):
         return [name, *map(str, row[:-2]), *("{}.{:02} m".format(*divmod(cm, 100)) for cm in row[-2:])]
@@ -346,12 +364,15 @@ def check_key_and_captions(root, threads, options):
     assert texts(key)[0] == f"Threads of {options.thread} cm"
     assert len(key.findall(SVG + "g")) == len(COLORS)
     for row, (symbol, color) in zip(key.findall(SVG + "g"), COLORS.items()):
-        cut = [thread for thread in threads if thread.color == color]
+        starts = [thread for thread in threads if thread.color == color]
+        cut, number = count_cut(starts), 0
         assert row.find(SVG + "circle").get("fill") == color
-        assert texts(row) == [f"Floss {symbol}", str(len(cut))]
-        for number, thread in enumerate(cut, 1):
+        assert texts(row) == [f"Floss {symbol}", str(cut)]
+        for thread in starts:
+            number += not thread.is_leftover
             kind = " backstitch" if thread.backstitches else ""
-            caption = f"Floss {symbol}{kind}, thread {number} of {len(cut)}"
+            rest = "rest of " if thread.is_leftover else ""
+            caption = f"Floss {symbol}{kind}, {rest}thread {number} of {cut}"
             assert texts(thread.status) == [caption, "Thread left", "Fasten off"]
 
     crosses = sum(len(thread.diagonals) for thread in threads) // 2
@@ -360,12 +381,12 @@ def check_key_and_captions(root, threads, options):
     assert texts(root)[-1] == "Finished: {}{} from {}".format(
         "1 cross" if crosses == 1 else f"{crosses:,} crosses",
         {0: "", 1: " and 1 backstitch"}.get(backstitches, f" and {backstitches:,} backstitches"),
-        "1 thread" if len(threads) == 1 else f"{len(threads):,} threads",
+        "1 thread" if count_cut(threads) == 1 else f"{count_cut(threads):,} threads",
     )
 
 
 def check_gauge(thread, options):
-    left = [options.thread_mm]
+    left = [thread.start_mm]
     for length in [options.tail_mm, *thread.lengths, options.tail_mm]:
         left.append(left[-1] - length)
 
@@ -393,6 +414,7 @@ def check(rows, lines=(), **given):
 
     options = Options(**given)
     threads = read_threads(root, options)
+    follow_leftovers(threads, options)
     check_route(threads, options)
     check_crosses(threads, rows, options)
     check_backstitch(threads, lines)
@@ -448,3 +470,10 @@ check(blotches(12, 9), scribbles(12, 9))
 check(blotches(12, 9), scribbles(12, 9), thread=11, jump=1, top="slash", speed=1)
 check(blotches(30, 20), scribbles(30, 20), thread=1000000, jump=2000000, speed=10000)
 check(blotches(100, 80), outlines(blotches(100, 80)), thread=20, jump=5, tail=2.5, count=11)
+
+check(blotches(30, 20), scribbles(30, 20), reuse=15)
+check(blotches(30, 20), scribbles(30, 20), reuse=45.1)
+check(blotches(30, 20), scribbles(30, 20), reuse=0, thread=19, jump=1, top="slash", speed=1)
+check(blotches(30, 20), scribbles(30, 20), reuse=0, thread=7, jump=1, tail=0)  # Down to the last bit.
+check(blotches(30, 20), scribbles(30, 20), reuse=0.1, thread=1000000, jump=1, count=1000)
+check(blotches(100, 80), outlines(blotches(100, 80)), reuse=7.5, thread=30, jump=2, tail=2.5, count=11)

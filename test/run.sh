@@ -60,3 +60,13 @@ awk 'BEGIN {
 "$PROGRAM" mesh.txt mesh.svg > counts
 grep -q '^Total  *0  *100450 ' counts
 [ "$(grep -c 'class="backstitch"' mesh.svg)" = 100450 ]
+
+# A color with very many starts. Each thread sews four lone crosses.
+awk 'BEGIN {
+  print "r = red"
+  for (x = 0; x < 200; x++) { dots = dots "r...."; blank = blank "....." }
+  for (y = 0; y < 1000; y++) print (y % 5 ? blank : dots)
+}' > lone.txt
+"$PROGRAM" lone.txt lone.svg --reuse 15 > counts
+grep -q '^Total  *40000  *10000 ' counts
+[ "$(grep -c 'rest of thread [0-9]* of 10000<' lone.svg)" = 30000 ]
