@@ -142,19 +142,28 @@ Proved of every route that's planned, for any chart and options:
 - The needle never comes up through the hole that it just went down, even with a new thread or color,
   when all the crosses are sewn first and then all the backstitch.
 - No jump is longer than `--jump`.
-- A thread's stitches, jumps and two tails fit in `--thread`, which is refused only if it's too
-  short for one cross and two tails, or for the longest backstitch and two tails.
+- A leftover comes only from the start just before it, in the same color and kind of stitch, and is
+  the length given above. It's used exactly when it's as long as `--reuse`, and can take two tails and
+  the start's first cross or backstitch. Without `--reuse`, every thread is newly cut.
+- A thread's stitches, jumps and two tails fit in the length that it starts with, which is `--thread`
+  or its leftover's.
+- `--thread` is refused only if it's too short for one cross and two tails, or for the longest
+  backstitch and two tails.
 - Otherwise planning finishes with a route, and doesn't crash, unless memory runs out.
 
 Proved of what's worked out from the route:
-- The numbers for a color's row of the thread count are its crosses, its backstitches, its threads of
-  both kinds, their length as cut and the length used, with each length rounded up to a centimeter.
+- The numbers for a color's row of the thread count are its crosses, its backstitches, its newly
+  cut threads of both kinds, their length as cut, and the length used with two tails for every start.
+  Each length is rounded up to a centimeter.
 - Each number for the Total row is the sum of its column. "To cut" is never less than "Used", in any
   row.
-- The gauge's readings count each stitch, jump and tail at its length, rounded down to a millimeter.
+- The gauge's readings begin at the length that the thread starts with, and count each stitch, jump and
+  tail at its length, rounded down to a millimeter.
+- In the numbers for a caption's "2 of 8", the 8 is the color's `Threads` in the count, and the 2 is
+  from 1 to that. That they go up in order is only tested.
 
 Proved of the command:
-- It passes the six options on to the planner and the picture as they were read, and makes only
+- It passes the seven options on to the planner and the picture as they were read, and makes only
   one plan.
 - It saves to a file only after finding that it isn't the one that it read. That it touches no
   files but CHART, SVG and /dev/stdout is checked at run time, by the limits in package.stet.
@@ -173,11 +182,12 @@ Only tested:
 - That routes are neat and thrifty, and the same on every run.
 - That a line of backstitch is worked from end to end, that its thread isn't ended while it could go
   on, and that it doesn't change the crosses' route.
+- That a `--reuse` longer than `--thread` reuses nothing.
 - That the video sews the backstitch after the last cross, in the key's order.
 - That the table and the SVG are written without a crash, and show the planned route.
   test/replay.py reads the SVG back, checks the rules above on its stitches, and works out from
-  them the table, the key, the captions, the gauge, the back and the timing. It also checks the
-  tints, and where things are on the page.
+  them the leftovers, the table, the key, the captions, the gauge, the back and the timing. It also
+  checks the tints, and where things are on the page.
 - That a title or a name keeps clear of what's beside it, by the widths of one font.
 
 No test plays the SVG in a browser.

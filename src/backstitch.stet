@@ -1,7 +1,7 @@
 // Chooses the order of one color's backstitches. A thread follows a line of the chart to its end,
 // and then goes on to another, until it can sew no backstitch that's within a jump.
 import ./grid { Hole, Segment, Stitch, Stroke, max_side }
-import ./leftovers { Reuse, next_thread }
+import ./leftovers { Reuse, are_reused_as_asked, has_limits, next_thread }
 import ./route { Reach, always_changes_hole, starts_clear_of, stitches_from }
 import ./thread { Limits, Thread, backstitch_length, jump_length }
 
@@ -196,7 +196,8 @@ fn Lines.plan_thread(
 ) -> (Thread, Step) {
   proved require unused.stitches.size == 0, backstitch_length(first.segment) <= unused.limits.length
   proved require unsewn.has(first.segment)
-  claim result.0.limits == unused.limits and result.0.stitches.first() == first.stitch()
+  claim result.0.limits == unused.limits and result.0.leftover == unused.leftover
+  claim result.0.stitches.first() == first.stitch()
   claim is_progress(result.0.stitches, old unsewn, unsewn) and unsewn.size < old unsewn.size
 
   var thread = copy unused, step = first
@@ -220,12 +221,9 @@ pub fn threads_for(
   proved require every segment in segments { backstitch_length(segment) <= limits.length }
   claim always_changes_hole(stitches_from(result))
   claim starts_clear_of(last_hole, stitches_from(result))
+  claim are_reused_as_asked(result, reuse)
   claim every thread in result {
-    thread.limits.jump == limits.jump and thread.stitches.size > 0
-  }
-
-  claim every thread in result {
-    if thread.is_newly_cut() { thread.limits == limits }
+    has_limits(thread, limits, reuse) and thread.stitches.size > 0
   }
 
   claim sews_exactly(stitches_from(result), segments)

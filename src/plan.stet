@@ -4,7 +4,7 @@ import ./backstitch
 import ./chart { Chart, Floss }
 import ./grid { Hole, Slant, Square, Stitch }
 import ./layers { are_whole_crosses, whole_cross }
-import ./leftovers { Reuse }
+import ./leftovers { Reuse, are_reused_as_asked, has_limits, left_by }
 import ./route
 import ./supplies { Centimeters, Supplies }
 import ./thread {
@@ -30,7 +30,7 @@ pub type Plan {
   pub readonly supplies: Supplies,
   pub readonly flosses: List<FlossPlan>,
 }
-  claim no_thread_runs_out(@flosses, @supplies)
+  claim every part in @flosses { has_thread_enough(part, @supplies) }
 
   // This holds across a change of thread or of color too.
   claim route.always_changes_hole(whole_route(@flosses))
@@ -50,12 +50,18 @@ spec fn backstitch_route(flosses: [FlossPlan]) -> [Stitch] {
   backstitch_route(flosses[..flosses.size - 1]) + route.stitches_from(last.backstitch_threads)
 }
 
-spec fn no_thread_runs_out(flosses: [FlossPlan], supplies: Supplies) -> Bool {
-  every part in flosses {
-    every thread in part.threads() {
-      supplies.fits_in(thread.starting_length(supplies).units, length_of(thread.stitches))
-    }
+// Whether no thread runs out, and each leftover is no more than the thread before it left.
+spec fn never_run_out(threads: [Thread], supplies: Supplies) -> Bool {
+  every i, thread in threads {
+    supplies.fits_in((thread.leftover else supplies.thread).units, length_of(thread.stitches))
+      and if thread.leftover is some(length) {
+        i > 0 and length.units <= left_by(threads[i - 1], supplies)
+      }
   }
+}
+
+spec fn has_thread_enough(part: FlossPlan, supplies: Supplies) -> Bool {
+  never_run_out(part.cross_threads, supplies) and never_run_out(part.backstitch_threads, supplies)
 }
 
 // A color's threads lay two diagonals on each of its crosses, with `top` last, and none elsewhere.
@@ -69,10 +75,6 @@ spec fn is_stitched_exactly(part: FlossPlan, top: Slant) -> Bool {
 // A color's other threads sew each of its backstitches once, and nothing else.
 spec fn is_backstitched_exactly(part: FlossPlan) -> Bool {
   backstitch.sews_exactly(route.stitches_from(part.backstitch_threads), part.floss.backstitches)
-}
-
-spec fn is_within(thread: Thread, limits: Limits) -> Bool {
-  thread.limits.jump == limits.jump and if thread.is_newly_cut() { thread.limits == limits }
 }
 
 // Returns each color with its crosses' threads, and the hole where the last of them went down.
@@ -91,9 +93,11 @@ fn plan_crosses(
 
   claim every part in result.0 {
     every thread in part.cross_threads {
-      is_within(thread, limits) and are_whole_crosses(thread.stitches, top)
+      has_limits(thread, limits, reuse) and are_whole_crosses(thread.stitches, top)
     }
   }
+
+  claim every part in result.0 { are_reused_as_asked(part.cross_threads, reuse) }
 
   var parts = List<FlossPlan>(), last_hole: Hole? = none
   for floss in flosses {
@@ -127,9 +131,10 @@ fn plan_backstitch(
   }
 
   claim every part in result { is_backstitched_exactly(part) }
+  claim every part in result { are_reused_as_asked(part.backstitch_threads, reuse) }
   claim every part in result {
     every thread in part.backstitch_threads {
-      is_within(thread, limits) and thread.stitches.size > 0
+      has_limits(thread, limits, reuse) and thread.stitches.size > 0
     }
   }
 
@@ -190,13 +195,30 @@ pub fn make(
     }
   }
 
-  // Every thread's own claims are about the limits that the stitcher gave.
+  // Each color's crosses, and its backstitch, use their own leftovers just as the stitcher asked.
+  spec asked = shortest_leftover.map(shortest => Reuse { shortest, supplies })
+  claim if succeeds {
+    every part in result.flosses {
+      are_reused_as_asked(part.cross_threads, asked)
+        and are_reused_as_asked(part.backstitch_threads, asked)
+    }
+  }
+
+  // She's never left to sew with a scrap that's shorter than she asked for, or if she didn't ask.
   claim if succeeds {
     every part in result.flosses {
       every thread in part.threads() {
-        thread.limits.jump == jump
-          and if thread.is_newly_cut() { supplies.usable_length() == thread.limits.length }
+        if thread.leftover is some(length) {
+          shortest_leftover is some(shortest) and length >= shortest
+        }
       }
+    }
+  }
+
+  // Every thread's own claims are about the limits that the stitcher gave.
+  claim if succeeds {
+    supplies.usable_length() is some(usable) and every part in result.flosses {
+      every thread in part.threads() { has_limits(thread, Limits { length: usable, jump }, asked) }
     }
   }
 
@@ -236,18 +258,21 @@ spec fn length_stitched(threads: [Thread]) -> Int {
   threads.sum(thread => length_of(thread.stitches))
 }
 
+// The threads that are cut cover all the stitching and tails, and what the last one leaves.
 proof fn threads_add_up(threads: [Thread], supplies: Supplies) {
-  require every thread in threads { supplies.fits(length_of(thread.stitches)) }
+  require never_run_out(threads, supplies)
 
-  spec between_tails = supplies.thread.units - 2 * supplies.tail.units
+  spec cut = threads.count(thread => thread.is_newly_cut()) * supplies.thread.units
+  spec tails = 2 * supplies.tail.units * threads.size
+  spec left = if threads.last() is some(last) { left_by(last, supplies) } else { 0 }
   claim threads.sum(thread => thread.used) == length_stitched(threads)
-  claim supplies.is_enough(threads.size * between_tails, length_stitched(threads))
+  claim left >= 0 and supplies.is_enough(cut - tails - left, length_stitched(threads))
 
   if threads.size > 0 { threads_add_up(threads[..threads.size - 1], supplies) }
 }
 
 fn tally(part: FlossPlan, supplies: Supplies) -> Tally {
-  proved require every thread in part.threads() { supplies.fits(length_of(thread.stitches)) }
+  proved require has_thread_enough(part, supplies)
   claim result.crosses == part.floss.crosses.size
   claim result.backstitches == part.floss.backstitches.size
   claim result.threads == part.threads().count(thread => thread.is_newly_cut())
@@ -262,11 +287,18 @@ fn tally(part: FlossPlan, supplies: Supplies) -> Tally {
   // A kit that's packed by "To cut" is never short.
   claim result.used <= result.to_cut
 
-  proof threads_add_up(part.threads(), supplies)
+  proof threads_add_up(part.cross_threads, supplies)
+  proof threads_add_up(part.backstitch_threads, supplies)
   threads = part.threads_to_cut()
   starts = part.cross_threads.size + part.backstitch_threads.size
   stitched_length = part.cross_threads.sum(thread => thread.used)
     + part.backstitch_threads.sum(thread => thread.used)
+  prove supplies.is_enough(
+    threads * supplies.thread.units - 2 * supplies.tail.units * starts,
+    stitched_length,
+  )
+  prove supplies.millimeters(stitched_length)
+    <= threads * supplies.thread.units - 2 * supplies.tail.units * starts
   Tally {
     crosses: part.floss.crosses.size,
     backstitches: part.floss.backstitches.size,

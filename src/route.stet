@@ -3,7 +3,7 @@
 // On the way, it turns aside for crosses that it would otherwise strand.
 import ./grid { Hole, Slant, Square, SquareIndex, Stitch, max_side, square_side }
 import ./layers { are_diagonals, are_whole_crosses, layers_on, whole_cross }
-import ./leftovers { Reuse, next_thread }
+import ./leftovers { Reuse, are_reused_as_asked, has_limits, next_thread }
 import ./thread { Limits, Thread, cross_length }
 import ./trip { Trip }
 
@@ -222,7 +222,8 @@ fn plan_thread(
 ) -> Thread {
   proved require unused.stitches.size == 0, unused.limits.length >= cross_length
   proved require unstitched.has(start)
-  claim result.limits == unused.limits and not unstitched.has(start)
+  claim result.limits == unused.limits and result.leftover == unused.leftover
+  claim not unstitched.has(start)
   claim is_progress([], result.stitches, old unstitched, unstitched, top)
   claim are_whole_crosses(result.stitches, top)
   claim starts_clear_of(last_hole, result.stitches)
@@ -300,11 +301,8 @@ pub fn threads_for(
   proved require limits.length >= cross_length
   claim always_changes_hole(stitches_from(result))
   claim starts_clear_of(last_hole, stitches_from(result))
-  claim every thread in result { thread.limits.jump == limits.jump }
-  claim every thread in result {
-    if thread.is_newly_cut() { thread.limits == limits }
-  }
-
+  claim are_reused_as_asked(result, reuse)
+  claim every thread in result { has_limits(thread, limits, reuse) }
   claim every thread in result { are_whole_crosses(thread.stitches, top) }
   claim every square: Square {
     layers_from(square, result) == if crosses.has(square) { whole_cross(top) } else { [] }

@@ -46,15 +46,30 @@ pub fn Turn.whole(self) -> Span {
   Span { start: @start, length: @sewing().length + @beat * beats_between_threads }
 }
 
+// Whether the turn is "of" as many threads as the thread count has, and is numbered as one of them.
+spec fn is_numbered_as_counted(turn: Turn) -> Bool {
+  turn.threads_to_cut == turn.part.threads_to_cut() and 1 <= turn.number <= turn.threads_to_cut
+}
+
 pub fn turns(plan: Plan, speed: Speed) -> List<Turn> {
+  claim every turn in result { is_numbered_as_counted(turn) }
+
   var all = List<Turn>(), start = opening_pause
   for is_backstitch in [false, true] {
+    invariant every turn in all { is_numbered_as_counted(turn) }
+
     teaching_turn = all.size
     for part in plan.flosses {
+      invariant every turn in all { is_numbered_as_counted(turn) }
+
       threads = if is_backstitch { part.backstitch_threads[..] } else { part.cross_threads[..] }
       threads_to_cut = part.threads_to_cut()
       var number = if is_backstitch { count_newly_cut(part.cross_threads) } else { 0 }
-      for thread in threads {
+      spec earlier = number
+      for index, thread in threads {
+        invariant every turn in all { is_numbered_as_counted(turn) }
+        invariant number == earlier + count_newly_cut(threads[..index])
+
         if thread.is_newly_cut() { number += 1 }
         beat = 500ms / if all.size == teaching_turn { min(speed, teaching_speed) } else { speed }
         turn = Turn { part, number, threads_to_cut, is_backstitch, thread, start, beat }
