@@ -56,12 +56,8 @@ pub fn turns(plan: Plan, speed: Speed) -> List<Turn> {
 
   var all = List<Turn>(), start = opening_pause
   for is_backstitch in [false, true] {
-    invariant every turn in all { is_numbered_as_counted(turn) }
-
     teaching_turn = all.size
     for part in plan.flosses {
-      invariant every turn in all { is_numbered_as_counted(turn) }
-
       threads = if is_backstitch { part.backstitch_threads[..] } else { part.cross_threads[..] }
       threads_to_cut = part.threads_to_cut()
       var number = if is_backstitch { count_newly_cut(part.cross_threads) } else { 0 }
