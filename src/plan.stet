@@ -275,7 +275,7 @@ fn tally(part: FlossPlan, supplies: Supplies) -> Tally {
   proved require has_thread_enough(part, supplies)
   claim result.crosses == part.floss.crosses.size
   claim result.backstitches == part.floss.backstitches.size
-  claim result.threads == part.threads().count(thread => thread.is_newly_cut())
+  claim result.threads == part.threads().count(thread => thread.leftover is none)
 
   // Each length is the least number of centimeters that's enough.
   spec stitched = length_stitched(part.threads())
@@ -293,6 +293,8 @@ fn tally(part: FlossPlan, supplies: Supplies) -> Tally {
   starts = part.cross_threads.size + part.backstitch_threads.size
   stitched_length = part.cross_threads.sum(thread => thread.used)
     + part.backstitch_threads.sum(thread => thread.used)
+
+  // Rounding the stitching up to a millimeter still leaves it within what's cut, less the tails.
   prove supplies.is_enough(
     threads * supplies.thread.units - 2 * supplies.tail.units * starts,
     stitched_length,
