@@ -294,6 +294,9 @@ fn tally(part: FlossPlan, supplies: Supplies) -> Tally {
   stitched_length = part.cross_threads.sum(thread => thread.used)
     + part.backstitch_threads.sum(thread => thread.used)
 
+  // Adding up each kind's threads comes to the same as adding up all of them.
+  prove starts == part.threads().size and stitched_length == stitched
+
   // Rounding the stitching up to a millimeter still leaves it within what's cut, less the tails.
   prove supplies.is_enough(
     threads * supplies.thread.units - 2 * supplies.tail.units * starts,
