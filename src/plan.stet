@@ -271,6 +271,11 @@ proof fn threads_add_up(threads: [Thread], supplies: Supplies) {
   if threads.size > 0 { threads_add_up(threads[..threads.size - 1], supplies) }
 }
 
+proof fn enough_is_more(supplies: Supplies, enough: Int, too_little: Int, length: Int) {
+  require supplies.is_enough(enough, length), not supplies.is_enough(too_little, length)
+  claim enough > too_little
+}
+
 fn tally(part: FlossPlan, supplies: Supplies) -> Tally {
   proved require has_thread_enough(part, supplies)
   claim result.crosses == part.floss.crosses.size
@@ -298,12 +303,8 @@ fn tally(part: FlossPlan, supplies: Supplies) -> Tally {
   prove starts == part.threads().size and stitched_length == stitched
 
   // Rounding the stitching up to a millimeter still leaves it within what's cut, less the tails.
-  prove supplies.is_enough(
-    threads * supplies.thread.units - 2 * supplies.tail.units * starts,
-    stitched_length,
-  )
-  prove supplies.millimeters(stitched_length)
-    <= threads * supplies.thread.units - 2 * supplies.tail.units * starts
+  spec between_tails = threads * supplies.thread.units - 2 * supplies.tail.units * starts
+  proof enough_is_more(supplies, between_tails, supplies.millimeters(stitched_length) - 1, stitched)
   Tally {
     crosses: part.floss.crosses.size,
     backstitches: part.floss.backstitches.size,
