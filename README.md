@@ -133,34 +133,34 @@ Total           568           184       27  12.15 m  10.31 m
 
 ## What's proved and what's tested
 
-Proved of every route that's planned, for any chart and options:
+Proved of every route that's planned, for any chart and options. A thread here may be newly cut or a
+leftover.
 - Each cross of a color gets exactly two diagonals in that color, with the chosen slant on top. No
   other square gets a diagonal of it.
 - Each backstitch of a color is sewn exactly once, in that color, and no other is sewn.
-- Every thread sews either only backstitch or only crosses, and at least one. It finishes each cross
-  that it starts.
-- The needle never comes up through the hole that it just went down, even with a new thread or color,
-  when all the crosses are sewn first and then all the backstitch.
+- Every thread sews something, and never both crosses and backstitch. It finishes each cross that it
+  starts.
+- The needle never comes up through the hole that it just went down, even with a new thread or color.
+  This takes the colors in the key's order, first for their crosses and then for their backstitch.
 - No jump is longer than `--jump`.
-- A leftover comes only from the start just before it, in the same color and kind of stitch, and is
-  the length given above. It's used exactly when it's as long as `--reuse`, and can take two tails and
-  the start's first cross or backstitch. Without `--reuse`, every thread is newly cut.
-- A thread's stitches, jumps and two tails fit in the length that it starts with, which is `--thread`
-  or its leftover's.
+- A leftover comes only from the thread just before it, in the same color and kind of stitch. Its
+  length is as given under Leftovers.
+- The next start uses that leftover if it's at least as long as `--reuse`, and has room for two tails
+  and its first cross or backstitch. Otherwise, or without `--reuse`, a new thread is cut.
+- No thread runs out: its stitches, jumps and two tails fit in the length that it starts with.
 - `--thread` is refused only if it's too short for one cross and two tails, or for the longest
-  backstitch and two tails.
-- Otherwise planning finishes with a route, and doesn't crash, unless memory runs out.
+  backstitch and two tails. Otherwise planning finishes with a route, unless memory runs out.
 
 Proved of what's worked out from the route:
-- The numbers for a color's row of the thread count are its crosses, its backstitches, its newly
-  cut threads of both kinds, their length as cut, and the length used with two tails for every start.
-  Each length is rounded up to a centimeter.
+- A color's crosses and backstitches are counted exactly. "Threads" and "To cut" cover its newly cut
+  threads. "Used" is its stitches and jumps, with two tails for every start. Both lengths are rounded
+  up to a centimeter.
 - Each number for the Total row is the sum of its column. "To cut" is never less than "Used", in any
   row.
-- The gauge's readings begin at the length that the thread starts with, and count each stitch, jump and
-  tail at its length, rounded down to a millimeter.
-- In the numbers for a caption's "2 of 8", the 8 is the color's `Threads` in the count, and the 2 is
-  from 1 to that. That they go up in order is only tested.
+- The gauge begins at the length that the thread starts with. Each later reading is what's left after
+  a stitch, jump or tail, rounded down to a millimeter.
+- In a caption's "thread 2 of 8", the 8 is the color's "Threads" in the count, and the 2 is between 1
+  and 8. That the threads are numbered in order is only tested.
 
 Proved of the command:
 - It passes the seven options on to the planner and the picture as they were read, and makes only
@@ -171,17 +171,20 @@ Proved of the command:
 Where the proofs stop:
 - Lengths are a model, which hasn't been measured on cloth. The thread lies straight, and uses a
   fifth of a square each time that it passes through. Each stitch and jump is rounded up to a
-  thousandth of a square.
-- They begin with the chart and the options as they were read, and end with the route and its
-  numbers. Nothing is proved of the table's text or the SVG.
+  thousandth of a square. Nothing is allowed for loose stitching, so a real thread may run short.
+- The proofs begin with the chart and the options as they were read, and end with the route and its
+  numbers. Nothing is proved of the table's text or the SVG. So it's only tested that the video's key
+  and closing words agree with the count.
 
 Only tested:
 - Reading the chart and the options. Generated charts read back as they were drawn, or are refused
   for an empty line or an uneven indent in the grid. This includes splitting a line of backstitch
   into stitches, and finding its mistakes.
 - That routes are neat and thrifty, and the same on every run.
-- That a line of backstitch is worked from end to end, that its thread isn't ended while it could go
-  on, and that it doesn't change the crosses' route.
+- That a line of backstitch is worked from end to end. Lines that meet have only a few tests, and
+  REVIEWS.md has two charts where the rule is broken.
+- That a backstitch thread isn't ended while it could go on, and that backstitch doesn't change the
+  crosses' route.
 - That a `--reuse` longer than `--thread` reuses nothing.
 - That the video sews the backstitch after the last cross, in the key's order.
 - That the table and the SVG are written without a crash, and show the planned route.
