@@ -1,5 +1,63 @@
 # Reviews
 
+## 2027-01-07, at 040aa5b
+
+A second look at the same code, where the review below didn't look. Its bug is still there, on both
+of its charts. There's one more, which is smaller still: no stitch or count was wrong.
+
+### Bug: a new thread doesn't go back to a line that the last one joined in the middle
+
+NOTES.md says "A new thread carries on with the line that the last one was on, or else starts the
+chart's first line that isn't finished". These lines don't meet, and the options are the defaults.
+
+```text
+k = black
+............
+............
+backstitch k: 5,0 5,1
+backstitch k: 12,0 12,1
+backstitch k: 0,2 10,2
+```
+
+The first thread sews the first line. It can't reach an end of the third, so it joins that in the
+middle, as NOTES.md allows, and sews from `4,2` to `10,2`.
+
+- Right: the second thread finishes the third line, which the last one was on. The program does so if
+  the last two lines are swapped.
+- Seen: the second thread leaves that line half sewn, and sews `12,1>12,0`. The third comes back for
+  `1,2>0,2 2,2>1,2 3,2>2,2 4,2>3,2`.
+
+If "carries on" means only onward from the last stitch, it's NOTES.md that needs mending.
+
+### For the owner to decide
+
+- **Should the SVG be saved over a file that isn't an SVG?** `tmp/main charts/*.txt` takes the second
+  sample as the output. On a copy of that folder, it replaced fox.txt with the whiskered fox's SVG,
+  printed the count, and exited with 0. Only the chart that's read is protected, so a seller who names
+  two charts loses one without warning.
+- **May `--reuse` cost a color an extra thread?** NOTES.md allows it, and README.md speaks only of
+  savings. The review below never saw it, but it happens on the whiskered fox. With
+  `--thread 30 --count 16`, Fox orange takes 14 threads, and 15 once `--reuse 15` is added, though the
+  total still falls. There were 8 such cases in 7,168 runs on the fox and one other chart, all with
+  threads of 30 or 35 cm.
+
+### What was tried, and found right
+
+- Playing the SVG in Chromium. In 5,761 frames of the whiskered fox, no stitch, jump or tail was drawn
+  early or late. There was one caption and one needle a side, once playing began, which was up to a
+  quarter of a second late. Rewinding works, and the last frame looks like the unanimated picture.
+- Frames a second, with no GPU: 50 to 60 for the fox, down to 24 for 1,771 crosses, and 8 for 7,242.
+- The ticket's "exactly as they are today". On 600 random charts and options, the table and the SVG
+  are byte for byte those of ca296b6, also with a `--reuse` that's longer than `--thread`.
+- Backstitch lines that don't meet, with loops and lines that cross themselves. In the cases read by
+  hand, a line was otherwise split only where a jump or the thread's length forced it.
+- On about 1,200 random charts, no thread ended while it could jump to another cross and finish it.
+- About 115 CSS colors, against Chromium's reading of them. Characters that XML forbids, and odd line ends.
+- The command line: options first, repeated or oddly written, pipes, appending, a dangling link, odd
+  paths, and a save that fails partway, which keeps the old file.
+- Speed with far jumps and long threads. Eight 300x250 charts, such as confetti, stripes and a mesh of
+  backstitch, each with nine sets of options, took under 3 s.
+
 ## 2027-01-07, at 9751941
 
 One bug, which is small: it spoils the method that the video teaches, and no count was wrong.
