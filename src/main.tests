@@ -74,6 +74,42 @@ test "saves the picture, but never over the chart or for a bad chart" with scena
   })
 }
 
+test "naming two charts doesn't lose the second" with scenarios {
+  count = """
+    Color  Crosses  Threads  To cut    Used
+    green        1        1  0.45 m  0.09 m
+    Total        1        1  0.45 m  0.09 m
+
+    """
+  with_tool(() => {
+    scenarios.write_file("a.txt", "r = red\nr\n")
+    scenarios.write_file("b.txt", "g = green\ng\n")
+    expect run_command("a.txt b.txt") == CommandResult {
+      exit_code: 2,
+      stderr: "needle: b.txt already has something in it, and only .svg files are replaced\n",
+    }
+
+    expect read_file("b.txt") == "g = green\ng\n"
+    expect run_command("b.txt b.svg") == CommandResult { stdout: count }
+  })
+}
+
+test "an old video or an empty file is replaced" with scenarios {
+  count = """
+    Color  Crosses  Threads  To cut    Used
+    red          1        1  0.45 m  0.09 m
+    Total        1        1  0.45 m  0.09 m
+
+    """
+  (name, contents) = each(("OLD.SVG", "last week's video\n"), ("empty.tmp", ""))
+  with_tool(() => {
+    scenarios.write_file("chart", "r = red\nr\n")
+    scenarios.write_file(name, contents)
+    expect run_command("chart {name}") == CommandResult { stdout: count }
+    expect read_file(name) is some(svg) and svg.starts_with("<svg")
+  })
+}
+
 // Runs the command on a file that holds this chart. It has to save an SVG just if it succeeds.
 fn stitch(text: Str, options: Str = "") -> CommandResult {
   scenarios.write_file("chart", text)
