@@ -40,6 +40,9 @@ fn report_error(exit_code: u8, message: Str) -> u8 {
   io.report(exit_code, "needle: {system.unquoted_line(message)}")
 }
 
+fn stdout_path() -> Path { "/dev/stdout" }
+fn stderr_path() -> Path { "/dev/stderr" }
+
 fn main() -> u8 {
   // The route is planned and drawn with the options just as they were given.
   claim before plan.make(_, given, jump, top, reuse) {
@@ -66,6 +69,21 @@ fn main() -> u8 {
     }
   }
 
+  // Nor is anything saved over a file that has something in it, unless it was named as an SVG. A
+  // link to standard output or error is written as a stream, which replaces nothing.
+  claim before io.save_or_print(out, _) {
+    out is some(target) and any cli.read<Options>(_, _, _, _, _) returned asked {
+      identical(target, asked.out.path())
+        and (asked.out.text().lower_ascii().ends_with(".svg")
+          or last io.stat(target) returned none
+          or (last io.stat(target) returned some(file) and (file.kind != :file or file.size == 0))
+          or (last io.stat_no_follow(target) returned some(name)
+            and name.kind == :link
+            and (io.is_same_file(target, stdout_path()) returned true
+              or io.is_same_file(target, stderr_path()) returned true)))
+    }
+  }
+
   options = cli.read<Options>("needle") catch e { return cli.report(e) }
   text = io.read_text(options.chart.path()) catch e { return report_error(2, "{e}") }
   is_overwrite = io.is_same_file(options.chart.path(), options.out.path()) catch e {
@@ -86,7 +104,7 @@ fn main() -> u8 {
   }
 
   // This is asked first, since saving replaces the file.
-  is_printed = io.is_same_file(options.out.path(), "/dev/stdout") catch e {
+  is_printed = io.is_same_file(options.out.path(), stdout_path()) catch e {
     return report_error(3, "{e}")
   }
 

@@ -110,6 +110,32 @@ test "an old video or an empty file is replaced" with scenarios {
   })
 }
 
+test "a file with something in it is replaced just if its name ends in .svg" with scenarios {
+  (name, is_svg) = each(
+    ("a.svg", true),
+    ("a.sVg", true),
+    ("a.txt.SVG", true),
+    (".svg", true),
+    ("svg", false),
+    ("asvg", false),
+    ("a.svgz", false),
+    ("a.svg.", false),
+    ("a.svg.txt", false),
+  )
+
+  contents = each("", "\n", berry, "<svg></svg>\n")
+  with_tool(() => {
+    scenarios.write_file(name, contents)
+    ran = run_command("berry {name}")
+    if is_svg or contents.is_empty() {
+      expect ran.exit_code == 0 and read_file(name) != contents
+    } else {
+      expect ran.exit_code == 2 and ran.stdout == "" and ran.stderr.contains(name)
+      expect read_file(name) == contents
+    }
+  })
+}
+
 // Runs the command on a file that holds this chart. It has to save an SVG just if it succeeds.
 fn stitch(text: Str, options: Str = "") -> CommandResult {
   scenarios.write_file("chart", text)

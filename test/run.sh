@@ -49,6 +49,59 @@ arrived_apart
 # A thread count that standard error loses isn't taken for a success either.
 if [ -c /dev/full ] && "$PROGRAM" berry.txt /dev/stdout > printed.svg 2> /dev/full; then exit 1; fi
 
+# A file with something in it isn't replaced by way of a link, or of a folder that's named .svg.
+mkdir folder.svg
+cp kept.txt folder.svg/notes
+ln -s folder.svg/notes soft.txt
+ln folder.svg/notes hard.txt
+ln -s berry.svg to-video.txt
+for name in folder.svg/notes soft.txt hard.txt to-video.txt; do
+  cp $name before
+  exits_with 2 dots.txt $name > printed
+  grep -q "$name.*only .svg files are replaced" errors
+  cmp before $name
+  [ ! -s printed ]
+done
+
+# Nor is it replaced when standard output or error is appended to it.
+cp kept.txt log
+exits_with 2 berry.txt log >> log
+cmp kept.txt log
+if "$PROGRAM" berry.txt log 2>> log; then exit 1; fi
+head -n 2 log | cmp kept.txt
+
+# An SVG that's sent to standard output or error is appended after what the file had.
+ln -s /dev/stdout to-output
+ln -s /dev/stderr to-error
+ln -s log to-log
+for name in /dev/stdout /dev/fd/1 to-output to-log; do
+  cp kept.txt log
+  "$PROGRAM" berry.txt $name >> log 2> printed
+  cat kept.txt berry.svg | cmp log
+  cmp counts printed
+done
+for name in /dev/stderr /dev/fd/2 to-error to-log; do
+  cp kept.txt log
+  "$PROGRAM" berry.txt $name 2>> log > printed
+  cat kept.txt berry.svg | cmp log
+  cmp counts printed
+done
+
+# A new name, a device and a named pipe don't have to end in .svg.
+"$PROGRAM" berry.txt new.txt | cmp counts
+cmp berry.svg new.txt
+"$PROGRAM" berry.txt /dev/null | cmp counts
+mkfifo pipe
+"$PROGRAM" berry.txt pipe > printed &
+cmp berry.svg pipe
+wait $!
+cmp counts printed
+
+# Only the name that's given counts, even if it's a link.
+ln -s log to-log.svg
+"$PROGRAM" berry.txt to-log.svg | cmp counts
+cmp berry.svg log
+
 # Backstitch around every square of a full-coverage picture.
 awk 'BEGIN {
   print "k = black"
