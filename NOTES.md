@@ -19,6 +19,7 @@ None.
     asked. Rules 3 to 6 hold for leftovers too.
 12. The count and the video agree on how many threads I cut.
 13. Without `--reuse`, every thread is newly cut, and the table and the SVG show nothing of leftovers.
+14. A file with something in it is never replaced, unless I named it as a `.svg`.
 
 ## Other rules
 - Thread is in centimeters, as it's cut, and jumps are in squares. The cloth's count joins the two.
@@ -55,7 +56,11 @@ None.
   it begins with `title:` in any capitals after its indent, or else how a key is, if it has a `=`.
 - A symbol is one Unicode code point, so an emoji that's made of several, such as ❤️, is refused.
 - A long title or name is set smaller to fit, by a guess at its width, since the viewer picks the font.
-- A chart with neither crosses nor backstitch is refused, and so is saving the SVG over the chart.
+- A chart with neither crosses nor backstitch is refused.
+- A link goes by its own name, so `video.svg` is saved through, whatever it leads to.
+- A file that standard output or error is appended to is still refused by its own name, as in
+  `chart.txt log >> log`, since that would replace it. Any link to it counts as the stream.
+- A mistake in the chart or the options is reported ahead of a file that won't be replaced.
 - A caption's "of 9" and the key count a color's threads of both kinds, during its crosses too.
 - The closing words of a chart with only backstitch begin "Finished: 0 crosses and".
 - The same chart and options always give the same route.

@@ -37,8 +37,14 @@ own thread, so charts of many thousands of crosses play slowly.
 
 If the SVG goes to standard output, as with `/dev/stdout`, the table goes to standard error.
 
-It exits with 1 for a mistake in the chart, 2 for a bad option or a chart that can't be read, and 3
-if it can't write.
+A file that already has something in it is replaced only if the name that you give ends in `.svg`, in
+any capitals. Otherwise it's left untouched, and no count is printed. This goes by the name alone:
+a chart that's named `old.svg` is replaced, and a video that's named `old.txt` isn't. New names, empty
+files, pipes and devices can have any name, and standard output and error may be appended to a file.
+The chart that's being read is never saved over, whatever its name.
+
+It exits with 1 for a mistake in the chart, 2 for a bad option, a chart that can't be read or a file
+that it won't replace, and 3 if it can't write.
 
 ## Charts
 
@@ -166,9 +172,15 @@ Proved of the command:
 - It passes the seven options on to the planner and the picture as they were read, and makes only
   one plan.
 - It saves to a file only after finding that it isn't the one that it read. That it touches no
-  files but CHART, SVG and /dev/stdout is checked at run time, by the limits in package.stet.
+  files but CHART, SVG, /dev/stdout and /dev/stderr is checked at run time, by the limits in
+  package.stet.
+- Unless the name ends in `.svg`, it saves only after finding that there's no file with something in
+  it, or that the name is a link to where standard output or error goes. That such a link is appended
+  to, and that the other names aren't refused, is only tested.
 
 Where the proofs stop:
+- The file is looked at just before it's saved. What another program puts there during the save may
+  be replaced.
 - Lengths are a model, which hasn't been measured on cloth. The thread lies straight, and uses a
   fifth of a square each time that it passes through. Each stitch and jump is rounded up to a
   thousandth of a square. Nothing is allowed for loose stitching, so a real thread may run short.

@@ -43,6 +43,17 @@ fn report_error(exit_code: u8, message: Str) -> u8 {
 fn stdout_path() -> Path { "/dev/stdout" }
 fn stderr_path() -> Path { "/dev/stderr" }
 
+// Whether saving to the path would replace a file that has something in it.
+fn would_lose_contents(out: Path) -> Bool {
+  file = io.stat(out) else return false
+  if file.kind != :file or file.size == 0 { return false }
+
+  // A link such as /dev/stdout is written as a stream. The same file is replaced if it's named
+  // directly, as in `needle chart.txt log >> log`.
+  if io.stat_no_follow(out)?.kind != :link { return true }
+  not (io.is_same_file(out, stdout_path()) or io.is_same_file(out, stderr_path()))
+}
+
 fn main() -> u8 {
   // The route is planned and drawn with the options just as they were given.
   claim before plan.make(_, given, jump, top, reuse) {
@@ -103,14 +114,25 @@ fn main() -> u8 {
     return cli.report(cli.invalid("needle", "--thread is too short for {e.needed} and two tails"))
   }
 
+  svg = picture.svg(planned, options.speed)
+
   // This is asked first, since saving replaces the file.
   is_printed = io.is_same_file(options.out.path(), stdout_path()) catch e {
     return report_error(3, "{e}")
   }
 
-  io.save_or_print(options.out.path(), add => add(picture.svg(planned, options.speed))) catch e {
+  // This is asked last, since the file may have been filled while the route was planned.
+  name = options.out.text()
+  is_svg = name.lower_ascii().ends_with(".svg")
+  is_protected = (not is_svg and would_lose_contents(options.out.path())) catch e {
     return report_error(3, "{e}")
   }
+
+  if is_protected {
+    return report_error(2, "{name} already has something in it, and only .svg files are replaced")
+  }
+
+  io.save_or_print(options.out.path(), add => add(svg)) catch e { return report_error(3, "{e}") }
 
   // The thread count would spoil an SVG that it followed.
   if is_printed {
