@@ -221,6 +221,13 @@ test "a slip in the title gets a hint" with scenarios {
   })
 }
 
+test "a second title is refused with its line's number" with scenarios {
+  with_tool(() => {
+    expect stitch("title: Winter fox\nr = red\ntitle: {each("Sitting", "Winter")} fox\nr\n")
+      == refusal("line 3: the chart already has a title")
+  })
+}
+
 test "'=' and ':' are good symbols" with scenarios {
   count = """
     Color  Crosses  Threads  To cut    Used
