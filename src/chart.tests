@@ -140,6 +140,36 @@ test "rows stay as far apart as they are in the file, or the chart is refused" (
   }
 }
 
+type Word = fox | kit | den
+type Naming = title(Word) | color(symbol: Word, name: Word) | row
+
+test "every title and name is kept, or the first that can't be is refused" (lines: [Naming; 4]) {
+  indent = each("", " ")
+  var text = "r = red\nr", titles = List<Text>(), names = Map<Text, Text>(), clash: Int? = none
+  for index, line in lines {
+    match line {
+      :title(word) => {
+        text.add("\n{indent}title: {word}")
+        titles.push(word.name)
+        if titles.size > 1 { clash = clash else index + 3 }
+      }
+      :color(symbol, name) => {
+        text.add("\n{indent}{symbol.name[..1]} = tan {name}")
+        if names.put(symbol.name, name.name) is not none { clash = clash else index + 3 }
+      }
+      :row => text.add("\nr")
+    }
+  }
+
+  if clash is some(number) {
+    expect complaint(text).starts_with("line {number}: ")
+  } else {
+    chart = parse(text)
+    expect chart.title == titles.join("")
+    expect chart.flosses[1..].map(floss => floss.name) == names.values()
+  }
+}
+
 test "empty lines around the grid and the spaces around a row aren't squares" {
   chart = parse("r = red\n\n  r.\n  .r\t\n\n")
   expect (chart.width, chart.height) == (2, 2)
