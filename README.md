@@ -50,6 +50,7 @@ that it won't replace, and 3 if it can't write.
 
 A chart is a text file with an optional title, a key, and rows of equal width. A line of the key has
 a one-character symbol, ` = `, a CSS color and an optional name. A `.` is a blank square.
+A second title is refused, even if it's the same as the first.
 
 A blank row is written with `.` too. An empty line, or a line of only spaces, might mean a blank row
 or only spacing, so a chart that has one anywhere between its first row and its last is refused.

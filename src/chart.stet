@@ -30,6 +30,7 @@ pub table Hint | message: Str {
 }
 
 pub type Mistake =
+  | repeated_title
   | bad_symbol
   | repeated_symbol(Char)
   | bad_color(Text)
@@ -51,6 +52,7 @@ pub type ChartError = on_line(Int, Mistake) | no_crosses
 
 fn Mistake.message(self) -> Text {
   match self {
+    :repeated_title => "the chart already has a title"
     :bad_symbol => "a color's symbol has to be one character, other than '{blank}'"
     :repeated_symbol(symbol) => "'{symbol}' is already in the key"
     :bad_color(word) => "expected a solid color such as #e8762c or tomato, but found '{word}'"
@@ -175,6 +177,7 @@ fn Chart.add_line(
 ) {
   line = unicode.trim(untrimmed)
   if line.strip_prefix("title: ") is some(title) {
+    if not @title.is_empty() { fail Mistake.repeated_title }
     @title = title.trim()
   } else if line.cut_text(" = ") is (symbol, some(description)) {
     @add_floss(symbol.trim(), description.trim())

@@ -106,8 +106,9 @@ test "rows stay as far apart as they are in the file, or the chart is refused" (
   spaces = each("", "  ", "\t", "\u{a0}\u{3000}")
   line_end = each("\n", "\r\n")
 
-  // `rows` and `empties` hold the numbers of those lines in the file.
-  var text = "r = red{line_end}", drawn = Set<Square>(), rows = List<Int>(), empties = List<Int>()
+  // `rows`, `empties` and `titles` hold the numbers of those lines in the file.
+  var text = "r = red{line_end}", drawn = Set<Square>()
+  var rows = List<Int>(), empties = List<Int>(), titles = List<Int>()
   for index, line in lines {
     match line {
       :row(cells) => {
@@ -123,15 +124,22 @@ test "rows stay as far apart as they are in the file, or the chart is refused" (
         empties.push(index + 2)
       }
       :key => text.add("{index} = tan")
-      :title => text.add("title: Gaps")
+      :title => {
+        text.add("title: Gaps")
+        titles.push(index + 2)
+      }
     }
 
     text.add(line_end)
   }
 
+  // Nothing below a second title is read.
+  if titles.get(1) is some(number) { rows.retain(row => row < number) }
   gaps = empties.filter(empty => rows.any(row => row < empty) and rows.any(row => row > empty))
   if gaps.first() is some(number) {
     expect complaint(text).starts_with("line {number}: this line is empty")
+  } else if titles.get(1) is some(number) {
+    expect complaint(text) == "line {number}: the chart already has a title"
   } else if drawn.is_empty() {
     expect parse(text) fails :no_crosses
   } else {
