@@ -51,6 +51,16 @@ test "a line is followed to its end past another that crosses it" {
   expect moves("01 31, 10 12") == ["11>01 21>11 31>21 11>10 12>11"]
 }
 
+test "a line is followed past another that begins on it, whichever way that's written" {
+  expect moves("61 60, 00 50, {each("40 43", "43 40")}")
+    == ["61>60 40>50 30>40 20>30 10>20 00>10 40>41 42>41 43>42"]
+}
+
+test "a line is begun at its end, though the last line ended in its middle" {
+  expect moves("10 12, {each("02 62", "62 02")}")
+    == ["11>10 12>11 12>02 22>12 32>22 42>32 52>42 62>52"]
+}
+
 test "a thread joins a line in the middle only if it can't reach an end" {
   expect moves("41 42, 00 90", jump: 5)
     == ["42>41 10>00 20>10 30>20 40>30 50>40 60>50 70>60 80>70 90>80"]

@@ -303,6 +303,24 @@ test "an outline is sewn once, though one side is given twice" with scenarios {
   with_tool(() => { expect stitch(text) == CommandResult { stdout: count } })
 }
 
+test "lines that meet take the thread of working each from end to end" with scenarios {
+  (chart_end, stitches, used) = each(
+    ("......\nbackstitch k: 6,1 6,0\nbackstitch k: 0,0 5,0\nbackstitch k: 4,0 4,3\n", 9, "0.81"),
+    ("backstitch k: 1,0 1,2\nbackstitch k: 0,2 6,2\n", 8, "0.70"),
+  )
+
+  count = """
+    Color  Crosses  Backstitches  Threads  To cut    Used
+    black        0             {stitches}        1  1.00 m  {used} m
+    Total        0             {stitches}        1  1.00 m  {used} m
+
+    """
+  with_tool(() => {
+    expect stitch("k = black\n......\n......\n{chart_end}", "--count 1 --thread 100")
+      == CommandResult { stdout: count }
+  })
+}
+
 test "a mistake in backstitch is reported with its line's number" with scenarios {
   with_tool(() => {
     expect stitch("r = red\nk = black\nrrr\nbackstitch k: 0,0 3,0\nbackstitch r: 2,0 1,0\n")
