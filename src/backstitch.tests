@@ -1,4 +1,7 @@
+import random
+import ./chart
 import ./grid { segments_along }
+import ./plan
 import ./supplies { Supplies }
 
 // Reads lines such as "00 30 32, 11 22", where each hole is a digit for its column and its row.
@@ -162,6 +165,157 @@ test "a line that meets no other is worked from end to end, if no rule stops tha
     else panic("one thread is enough")
   expect thread.stitches.map(stitch => stitch.up()) == holes[1..]
   expect thread.stitches.map(stitch => stitch.down()) == holes[..holes.size - 1]
+}
+
+// A color's lines as the chart draws them, each from hole to hole, and what's still to sew of them.
+// No two have a stitch in common.
+type Drawing { lines: List<List<Hole>> = [], unsewn: Set<Segment> = Set() }
+
+// The stitch of a line that runs from its hole at `index` to the next.
+data Place { line: Int, index: Int }
+
+fn Drawing.places_on(self, line: Int) -> List<Place> {
+  List.filled_by(@lines[line].size - 1, index => Place { line, index })
+}
+
+fn Drawing.segment_at(self, place: Place) -> Segment {
+  Segment.between(@lines[place.line][place.index], @lines[place.line][place.index + 1])
+}
+
+fn Drawing.place_of(self, stitch: Stitch) -> Place {
+  List
+      .filled_by(@lines.size, line => @places_on(line))
+      .flat_map(places => places)
+      .first_where(place => stitch.stroke == :backstitch(@segment_at(place)))
+    else panic("only what's drawn is sewn")
+}
+
+fn Drawing.left_of(self, line: Int) -> List<Place> {
+  @places_on(line).filter(place => @unsewn.has(@segment_at(place)))
+}
+
+fn Drawing.unsewn_beside(self, place: Place) -> List<Place> {
+  @left_of(place.line).filter(other => (other.index - place.index).abs() == 1)
+}
+
+// The stitches that the line goes on to from this one, even round a loop's first hole.
+fn Drawing.next_after(self, place: Place) -> List<Place> {
+  holes = @lines[place.line]
+  round = @left_of(place.line).filter(other => (other.index - place.index).abs() == holes.size - 2)
+  @unsewn_beside(place) + if holes.first() == holes.last() { round } else { [] }
+}
+
+// Where the needle last went down, how far it may jump from there, and how much thread it has.
+data Needle { hole: Hole, jump: Int, left: Int }
+
+fn Needle.can_sew(self, up: Hole, down: Hole) -> Bool {
+  jump = thousandths(@hole, up)
+  0 < jump <= 1000 * @jump and jump + thousandths(up, down) + 400 <= @left
+}
+
+fn Needle.can_reach(self, segment: Segment) -> Bool {
+  @can_sew(segment.left, segment.right) or @can_sew(segment.right, segment.left)
+}
+
+// Checks a stitch that a thread goes on to after the one at `last`.
+fn Drawing.expect_neat_step(self, needle: Needle, last: Place, stitch: Stitch) {
+  place = @place_of(stitch)
+
+  // A thread follows its line for as long as it can sew the next stitch.
+  onward = @next_after(last).filter(next => needle.can_reach(@segment_at(next)))
+  expect onward.is_empty() or onward.has(place)
+
+  match @unsewn_beside(place) {
+    // It joins a line in the middle only if it can't reach an end of what's left of it.
+    [_, _] => {
+      ends = @left_of(place.line).filter(other => @unsewn_beside(other).size < 2)
+      expect not ends.any(end => needle.can_reach(@segment_at(end)))
+    }
+
+    // From an end it works inward, and comes up at the hole ahead if it can.
+    [next] => {
+      ahead = @lines[place.line][max(place.index, next.index)]
+      expect stitch.up() == ahead or not needle.can_sew(ahead, stitch.up())
+    }
+
+    else => {}
+  }
+}
+
+// Plans the drawing from its chart, and follows the needle along the lines.
+fn expect_neat_lines(
+  take drawing: Drawing,
+  given: Supplies,
+  jump: Int,
+  reuse: supplies.Centimeters?,
+) {
+  var text = "k = black\n" + "{".".repeat(drawing_side)}\n".repeat(drawing_side)
+  for holes in drawing.lines {
+    text.add("backstitch k: {holes.map(hole => "{hole.x},{hole.y}").join(" ")}\n")
+  }
+
+  planned = plan.make(chart.parse(text), given, jump, :backslash, reuse)
+  for thread in planned.flosses[0].backstitch_threads {
+    var left: Int = thread.limits.length
+    for index, stitch in thread.stitches {
+      if index == 0 {
+        // A start can reach any hole, so it's never in the middle.
+        expect drawing.unsewn_beside(drawing.place_of(stitch)).size < 2
+      } else {
+        before = thread.stitches[index - 1]
+        needle = Needle { hole: before.down(), jump, left }
+        drawing.expect_neat_step(needle, drawing.place_of(before), stitch)
+        left -= thousandths(needle.hole, stitch.up())
+      }
+
+      left -= thousandths(stitch.up(), stitch.down()) + 400
+      expect drawing.unsewn.swap_remove(Segment.between(stitch.up(), stitch.down()))
+    }
+  }
+
+  expect drawing.unsewn.is_empty()
+}
+
+const drawing_side = 10
+
+// Adds a line of a few straight legs, which may begin on the last line, and may close into a loop.
+// It stops at the edge, or where it would share a stitch.
+fn Drawing.scribble(edit self, edit dice: random.Rng) {
+  var at = Hole { x: dice.below(drawing_side + 1), y: dice.below(drawing_side + 1) }
+  if dice.below(2) == 0 and @lines.last() is some(holes) { at = holes[dice.below(holes.size)] }
+
+  headings = [(1, 0), (0, 1), (-1, 0), (0, -1), (1, 1), (-1, 1), (2, -1), (-1, -1)]
+  legs =
+    List.filled_by(1 + dice.below(2), _ => List.filled(1 + dice.below(6), headings[dice.below(8)]))
+  var steps = legs.flat_map(leg => leg)
+  if dice.below(2) == 0 { steps += steps.map(((across, down)) => (-across, -down)) }
+
+  var holes: List<Hole> = [at]
+  for (across, down) in steps {
+    if not (0 <= at.x + across <= drawing_side and 0 <= at.y + down <= drawing_side) { break }
+    next = Hole { x: at.x + across, y: at.y + down }
+    if not @unsewn.add(Segment.between(at, next)) { break }
+    holes.push(next)
+    at = next
+  }
+
+  if dice.below(2) == 0 { holes.reverse() }
+  if holes.size > 1 { @lines.push(holes) }
+}
+
+type LineCount = Int where 1 <= it <= 8
+type TightJump = Int where 1 <= it <= 5
+
+test "lines that touch, cross or close are each worked from end to end, if no rule stops that" (
+  seed: u64,
+  line_count: LineCount,
+  jump: TightJump,
+) {
+  var dice = random.new(seed), drawing = Drawing {}
+  while drawing.lines.size < line_count { drawing.scribble(edit dice) }
+
+  given = Supplies { thread: supplies.Centimeters.units(9 + dice.below(150)), tail: 0, count: 14 }
+  expect_neat_lines(drawing, given, jump, each(none, 0))
 }
 
 test "a backstitch can cross the largest cloth, and end at its far corner" {
