@@ -20,6 +20,7 @@ None.
 12. The count and the video agree on how many threads I cut.
 13. Without `--reuse`, every thread is newly cut, and the table and the SVG show nothing of leftovers.
 14. A file with something in it is never replaced, unless I named it as a `.svg`.
+15. A line of backstitch is worked from end to end, unless another rule prevents it.
 
 ## Other rules
 - Thread is in centimeters, as it's cut, and jumps are in squares. The cloth's count joins the two.
@@ -39,8 +40,10 @@ None.
 - A thread finishes every cross that it starts. One too short for a cross and two tails is refused,
   even if the chart has only backstitch. So is one too short for the longest backstitch and two tails.
 - A thread's first diagonal is sewn left to right, unless it would come up where the last went down.
-- A thread isn't ended while it could go on to another backstitch of its color. That outranks working
-  a line from end to end, so a thread joins a line in the middle if it can't reach an end.
+- Going on to another backstitch outranks rule 15, so a thread joins a line in the middle if it can't
+  reach an end. If that leaves the line in pieces, the ends of each are ends of what's left.
+- A closed loop's ends are where it's written to begin. A thread that joins it elsewhere goes on round.
+- A stitch that two lines share belongs to the first of them.
 - A line may be worked from either end. A backstitch is sewn the other way round if coming up one
   stitch ahead would take too long a jump, too much thread, or the hole that the needle just went down.
 - A new thread carries on with the line that the last one was on, or else starts the chart's first

@@ -87,9 +87,13 @@ These are mistakes in the chart, and are reported with their line's number:
 
 Backstitch comes after all the crosses, in the key's order, on threads of its own. A line
 is worked from end to end: the needle comes up one stitch ahead, and goes down where it last came up.
-Where that would break a rule, the stitch is sewn the other way round. A thread goes on for as long as
-it can sew another backstitch of its color. `--thread` is refused, with exit 2, if it's too short for
-the longest backstitch and two tails.
+Where that would break a rule, the stitch is sewn the other way round. `--thread` is refused, with
+exit 2, if it's too short for the longest backstitch and two tails.
+
+A line is one `backstitch` line of the chart, whatever other lines it touches or crosses.
+- A thread follows its line for as long as it can sew the next stitch.
+- It joins a line in the middle only if it can't reach an end of what's left of it.
+- It isn't ended while it could go on to another backstitch of its color.
 
 The count gets a `Backstitches` column, and a color's threads and lengths cover both kinds of stitch.
 The video numbers them together, as in "Bark backstitch, thread 8 of 14". The second sample is the
@@ -194,8 +198,8 @@ Only tested:
   for an empty line or an uneven indent in the grid. This includes splitting a line of backstitch
   into stitches, and finding its mistakes.
 - That routes are neat and thrifty, and the same on every run.
-- That a line of backstitch is worked from end to end. Lines that meet have only a few tests, and
-  REVIEWS.md has two charts where the rule is broken.
+- That a line of backstitch is worked from end to end, by the rules under Backstitch. They're checked
+  at every stitch of generated lines that touch, cross and close into loops, but share no stitch.
 - That a backstitch thread isn't ended while it could go on, and that backstitch doesn't change the
   crosses' route.
 - That a `--reuse` longer than `--thread` reuses nothing.

@@ -1,5 +1,6 @@
 // Chooses the order of one color's backstitches. A thread follows a line of the chart to its end,
 // and then goes on to another, until it can sew no backstitch that's within a jump.
+import ./chart { Backstitches }
 import ./grid { Hole, Segment, Stitch, Stroke, max_side }
 import ./leftovers { Reuse, are_reused_as_asked, has_limits, next_thread }
 import ./route { Reach, always_changes_hole, starts_clear_of, stitches_from }
@@ -24,11 +25,11 @@ fn Step.stitch(self) -> Stitch {
 }
 
 // The segments are in the chart's order, so those that follow each other on a line are neighbors.
-data Lines { segments: read Set<Segment>, by_hole: Map<Hole, List<Segment>> }
+data Lines { segments: read Backstitches, by_hole: Map<Hole, List<Segment>> }
 
-fn Lines.new(segments: Set<Segment>) -> Lines {
+fn Lines.new(segments: Backstitches) -> Lines {
   var by_hole = Map<Hole, List<Segment>>()
-  for segment in segments {
+  for segment, _ in segments {
     by_hole.get_or_insert(segment.left, []).push(segment)
     by_hole.get_or_insert(segment.right, []).push(segment)
   }
@@ -41,8 +42,9 @@ fn Lines.step_beyond(self, segment: Segment, end: Hole, unsewn: Set<Segment>) ->
   claim if result is some(step) { unsewn.has(step.segment) }
 
   position = try @segments.position(segment)
+  line = @segments.value_at(position)
   for index in [position + 1, position - 1] {
-    if not 0 <= index < @segments.size { continue }
+    if not 0 <= index < @segments.size or @segments.value_at(index) != line { continue }
     next = @segments.key_at(index)
     if unsewn.has(next) and (next.left == end or next.right == end) {
       return Step { segment: next, heads_right: next.left == end }
@@ -133,6 +135,13 @@ fn Lines.next_step(self, thread: Thread, last: Step, unsewn: Set<Segment>) -> St
     if fit_to(thread, onward) is some(step) { return step }
   }
 
+  // The line may also go on behind a stitch that joined it in the middle, or round a closed loop.
+  adjoining = @segments_near(last.ahead(), 0, unsewn) + @segments_near(last.behind(), 0, unsewn)
+  on_line = adjoining.filter(segment => @segments.get(segment) == @segments.get(last.segment))
+  if @best_step(thread, last, on_line, unsewn) is some(step) and @starts_at_end(step, unsewn) {
+    return step
+  }
+
   var best: Step? = none
   for reach in route.reaches(thread, next_line_reach, thread.limits.jump) {
     segments = @segments_near(last.stitch().down(), reach, unsewn)
@@ -181,9 +190,10 @@ spec fn is_progress(stitches: [Stitch], was_unsewn: Set<Segment>, unsewn: Set<Se
 }
 
 // Whether the stitches are one backstitch on each of the segments, and no others.
-pub spec fn sews_exactly(stitches: [Stitch], segments: Set<Segment>) -> Bool {
+pub spec fn sews_exactly(stitches: [Stitch], segments: Backstitches) -> Bool {
   every stroke: Stroke {
-    times_sewn(stroke, stitches) == if is_among(stroke, segments) { 1 } else { 0 }
+    times_sewn(stroke, stitches)
+      == if stroke is :backstitch(segment) and segments.has(segment) { 1 } else { 0 }
   }
 }
 
@@ -213,12 +223,12 @@ fn Lines.plan_thread(
 // Returns the threads that backstitch these segments, in the order that they're used. `last_hole`
 // is where the needle went down before them.
 pub fn threads_for(
-  segments: Set<Segment>,
+  segments: Backstitches,
   limits: Limits,
   last_hole: Hole? = none,
   reuse: Reuse? = none,
 ) -> List<Thread> {
-  proved require every segment in segments { backstitch_length(segment) <= limits.length }
+  proved require every segment, _ in segments { backstitch_length(segment) <= limits.length }
   claim always_changes_hole(stitches_from(result))
   claim starts_clear_of(last_hole, stitches_from(result))
   claim are_reused_as_asked(result, reuse)
@@ -229,17 +239,18 @@ pub fn threads_for(
   claim sews_exactly(stitches_from(result), segments)
 
   lines = Lines(segments)
-  var unsewn = copy segments, threads = List<Thread>(), last: Step? = none
-  for start in segments {
+  var unsewn = Set.of(segments.keys()), threads = List<Thread>(), last: Step? = none
+  spec given = unsewn
+  for start, _ in segments {
     invariant every segment in unsewn { _rest.has(segment) }
-    invariant is_progress(stitches_from(threads), segments, unsewn)
+    invariant is_progress(stitches_from(threads), given, unsewn)
     invariant always_changes_hole(stitches_from(threads))
     invariant starts_clear_of(last_hole, stitches_from(threads))
 
     spec unsewn_before = unsewn
     while unsewn.has(start) {
       invariant every segment in unsewn { unsewn_before.has(segment) }
-      invariant is_progress(stitches_from(threads), segments, unsewn)
+      invariant is_progress(stitches_from(threads), given, unsewn)
       invariant always_changes_hole(stitches_from(threads))
       invariant starts_clear_of(last_hole, stitches_from(threads))
       decreases unsewn.size

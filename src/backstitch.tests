@@ -4,15 +4,26 @@ import ./grid { segments_along }
 import ./plan
 import ./supplies { Supplies }
 
-// Reads lines such as "00 30 32, 11 22", where each hole is a digit for its column and its row.
-fn segments_of(lines: Str) -> Set<Segment> {
-  var segments = Set<Segment>()
-  for line in lines.split(',') {
-    holes = line.words().map(word => Hole { x: Int(word[0] - '0'), y: Int(word[1] - '0') })
-    for i in 1..holes.size { segments.extend(segments_along(holes[i - 1], holes[i])) }
+// Numbers the lines' stitches as a chart does, but skips a hole that's given twice running.
+fn segments_through(lines: [List<Hole>]) -> Backstitches {
+  var segments = Backstitches()
+  for number, holes in lines {
+    for i in 1..holes.size {
+      if holes[i - 1] == holes[i] { continue }
+      for segment in segments_along(holes[i - 1], holes[i]) {
+        if not segments.has(segment) { segments[segment] = number }
+      }
+    }
   }
 
   segments
+}
+
+// Reads lines such as "00 30 32, 11 22", where each hole is a digit for its column and its row.
+fn segments_of(lines: Str) -> Backstitches {
+  segments_through(lines.split(',').map(line => {
+    line.words().map(word => Hole { x: Int(word[0] - '0'), y: Int(word[1] - '0') })
+  }))
 }
 
 fn moves_of(stitch: Stitch) -> Text {
@@ -71,6 +82,15 @@ test "a thread joins a line in the middle only if it can't reach an end" {
     == ["42>41 40>30 50>40 60>50 70>60 80>70 90>80", "10>00 20>10 30>20"]
 }
 
+test "a loop that's joined in the middle is followed round, past a line at its first hole" {
+  expect moves("66 65, 23 22 92 94 24 23, 23 03", jump: 2)[0]
+    .ends_with("22>32 23>22 24>23 34>24 44>34 54>44")
+}
+
+test "a line that's joined in the middle is followed the other way, if the next stitch won't fit" {
+  expect moves("53 52, 01 51 88 08, 30 40", length: 9600, jump: 2)[0] == "53>52 51>41 31>41 21>31"
+}
+
 test "a new thread carries on from where the last one stopped" {
   expect moves("50 60, 01 61", length: 8300) == ["60>50 51>61 41>51", "31>41 21>31 11>21", "01>11"]
 }
@@ -81,8 +101,8 @@ fn thousandths(from: Hole, to: Hole) -> Int {
 }
 
 // Follows the needle from hole to hole, and checks the rules by what lands on the cloth.
-fn expect_good_route(segments: Set<Segment>, limits: Limits, last_hole: Hole?) {
-  var unsewn = copy segments, needle = last_hole
+fn expect_good_route(segments: Backstitches, limits: Limits, last_hole: Hole?) {
+  var unsewn = Set.of(segments.keys()), needle = last_hole
   for thread in threads_for(segments, limits, last_hole) {
     var left: Int = limits.length
     for index, stitch in thread.stitches {
@@ -124,29 +144,23 @@ test "any lines are sewn by the rules" (
   jump: ShortJump,
   last: (Near, Near),
 ) {
-  var segments = Set<Segment>()
-  for line in lines {
-    holes = line.map(((x, y)) => Hole { x, y })
-    for i in 1..3 {
-      if holes[i - 1] != holes[i] { segments.extend(segments_along(holes[i - 1], holes[i])) }
-    }
-  }
-
-  longest = segments.map(segment => thousandths(segment.left, segment.right) + 400).max() else 0
+  segments = segments_through(lines.map(line => line.map(((x, y)) => Hole { x, y })))
+  longest =
+    segments.map((segment, _) => thousandths(segment.left, segment.right) + 400).max() else 0
   limits = Limits { length: max(longest, 4630) + spare, jump }
   expect_good_route(segments, limits, Hole { x: last.0, y: last.1 })
 }
 
 test "a mesh of more stitches than a jump can reach is sewn by the rules" {
-  var segments = Set<Segment>()
+  var lines = List<List<Hole>>()
   for i in 0..=12 {
-    segments.extend(segments_along(Hole { x: 0, y: i }, Hole { x: 12, y: 12 - i }))
-    segments.extend(segments_along(Hole { x: i, y: 0 }, Hole { x: i, y: 12 }))
-    segments.extend(segments_along(Hole { x: 12, y: i }, Hole { x: 0, y: i }))
+    lines.push([Hole { x: 0, y: i }, Hole { x: 12, y: 12 - i }])
+    lines.push([Hole { x: i, y: 0 }, Hole { x: i, y: 12 }])
+    lines.push([Hole { x: 12, y: i }, Hole { x: 0, y: i }])
   }
 
   limits = Limits { length: each(16_000, 200_000), jump: each(1, 2, 3, 5, 40) }
-  expect_good_route(segments, limits, none)
+  expect_good_route(segments_through(lines), limits, none)
 }
 
 type Move = Int where -3 <= it <= 3
@@ -160,8 +174,7 @@ test "a line that meets no other is worked from end to end, if no rule stops tha
   if is_leftward { holes.reverse() }
   if holes.size < 3 { return }
 
-  segments = Set.of(List.filled_by(holes.size - 1, i => Segment.between(holes[i], holes[i + 1])))
-  [thread] = threads_for(segments, Limits { length: 1_000_000_000, jump: 7 })
+  [thread] = threads_for(segments_through([holes]), Limits { length: 1_000_000_000, jump: 7 })
     else panic("one thread is enough")
   expect thread.stitches.map(stitch => stitch.up()) == holes[1..]
   expect thread.stitches.map(stitch => stitch.down()) == holes[..holes.size - 1]
@@ -311,17 +324,21 @@ test "lines that touch, cross or close are each worked from end to end, if no ru
   line_count: LineCount,
   jump: TightJump,
 ) {
-  var dice = random.new(seed), drawing = Drawing {}
-  while drawing.lines.size < line_count { drawing.scribble(edit dice) }
+  // Few drawings have a line that's joined in the middle, so each run makes several.
+  var dice = random.new(seed)
+  for _ in 0..10 {
+    var drawing = Drawing {}
+    while drawing.lines.size < line_count { drawing.scribble(edit dice) }
 
-  given = Supplies { thread: supplies.Centimeters.units(9 + dice.below(150)), tail: 0, count: 14 }
-  expect_neat_lines(drawing, given, jump, each(none, 0))
+    given = Supplies { thread: supplies.Centimeters.units(9 + dice.below(150)), tail: 0, count: 14 }
+    expect_neat_lines(drawing, given, jump, if dice.below(2) == 0 { none } else { 0 })
+  }
 }
 
 test "a backstitch can cross the largest cloth, and end at its far corner" {
   corner = Hole { x: max_side, y: max_side }
   ends = [Hole { x: 1, y: 0 }, Hole { x: 0, y: 1 }]
-  segments = Set.of(ends.map(end => Segment.between(end, corner)))
+  segments = segments_through([[ends[0], corner, ends[1]]])
   expect_good_route(segments, Limits { length: 5_000_000_000, jump: each(1, 2 * max_side) }, none)
 }
 

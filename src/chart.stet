@@ -6,14 +6,17 @@ import ./grid { Hole, Segment, Square, SquareIndex, max_side, segments_along }
 
 const blank = '.'
 
-// One color of the key, with the squares that get a cross of it, and its backstitches in the order
-// that they were first given.
+// A color's backstitches in the order that they were first given, each with the number of the line
+// that gave it.
+pub type Backstitches = Map<Segment, Int>
+
+// One color of the key, with the squares that get a cross of it.
 pub data Floss {
   symbol: Char,
   name: Text,
   color: Color,
   crosses: Set<Square> = Set(),
-  backstitches: Set<Segment> = Set(),
+  backstitches: Backstitches = Map(),
 }
 
 // The flosses are in the key's order, which is the order that they're stitched in.
@@ -162,7 +165,7 @@ fn Chart.add_backstitch(edit self, line: BackstitchLine, edit owners: Map<Segmen
     for segment in segments_along(holes[i - 1], holes[i]) {
       owner = owners.get_or_insert(segment, floss.symbol)
       if owner != floss.symbol { fail Mistake.taken_stitch(segment, owner) }
-      floss.backstitches.add(segment)
+      if not floss.backstitches.has(segment) { floss.backstitches[segment] = line.number }
     }
   }
 }

@@ -244,7 +244,7 @@ test "a row that looks like a slip is read, if its symbols are in the key" {
 // Shows each color's backstitches, such as "0,0-1,0 1,0-2,0".
 fn backstitches_in(text: Str) -> List<Text> {
   parse(text).flosses.map(floss => {
-    floss.backstitches.map(at => "{at.left.x},{at.left.y}-{at.right.x},{at.right.y}").join(" ")
+    floss.backstitches.map((at, _) => "{at.left.x},{at.left.y}-{at.right.x},{at.right.y}").join(" ")
   })
 }
 
@@ -308,7 +308,7 @@ test "damaged backstitch is refused, or is on the grid" (position: u8, new_byte:
   if new_byte is some(byte) { input[index] = byte } else { input.truncate(index) }
   chart = parse(input.utf8_lossy()) catch _ { return }
   for floss in chart.flosses {
-    for segment in floss.backstitches {
+    for segment, _ in floss.backstitches {
       expect segment.right.x <= chart.width and max(segment.left.y, segment.right.y) <= chart.height
     }
   }

@@ -121,7 +121,7 @@ fn plan_backstitch(
   proved require route.always_changes_hole(cross_route(crossed))
   proved require start == route.hole_after(cross_route(crossed), none)
   proved require every part in crossed {
-    every segment in part.floss.backstitches { backstitch_length(segment) <= limits.length }
+    every segment, _ in part.floss.backstitches { backstitch_length(segment) <= limits.length }
   }
 
   spec given = old crossed
@@ -160,7 +160,7 @@ pub table TooShort | needed: LogLine {
 
 spec fn fits_every_backstitch(chart: Chart, supplies: Supplies) -> Bool {
   every floss in chart.flosses {
-    every segment in floss.backstitches { supplies.fits(backstitch_length(segment)) }
+    every segment, _ in floss.backstitches { supplies.fits(backstitch_length(segment)) }
   }
 }
 
@@ -223,7 +223,7 @@ pub fn make(
   }
 
   length = supplies.usable_length() else fail TooShort.for_cross
-  if chart.flosses.any(floss => floss.backstitches.any(at => backstitch_length(at) > length)) {
+  if chart.flosses.any(floss => floss.backstitches.any((at, _) => backstitch_length(at) > length)) {
     fail TooShort.for_backstitch
   }
 
