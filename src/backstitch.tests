@@ -19,15 +19,17 @@ fn segments_through(lines: [List<Hole>]) -> Backstitches {
   segments
 }
 
-// Reads lines such as "00 30 32, 11 22", where each hole is a digit for its column and its row.
+fn hex_digit(digit: u8) -> Int { digit.to_digit(16) else panic("a hole is two hex digits") }
+
+// Reads lines such as "00 30 32, 11 c2", where each hole is a hex digit for its column and its row.
 fn segments_of(lines: Str) -> Backstitches {
   segments_through(lines.split(',').map(line => {
-    line.words().map(word => Hole { x: Int(word[0] - '0'), y: Int(word[1] - '0') })
+    line.words().map(word => Hole { x: hex_digit(word[0]), y: hex_digit(word[1]) })
   }))
 }
 
 fn moves_of(stitch: Stitch) -> Text {
-  "{stitch.up().x}{stitch.up().y}>{stitch.down().x}{stitch.down().y}"
+  [stitch.up(), stitch.down()].map(hole => "{hole.x.hex(1)}{hole.y.hex(1)}").join(">")
 }
 
 // Shows each thread as the holes where its stitches come up and go down, such as "10>00 20>10".
@@ -93,6 +95,11 @@ test "a line that's joined in the middle is followed the other way, if the next 
 
 test "a new thread carries on from where the last one stopped" {
   expect moves("50 60, 01 61", length: 8300) == ["60>50 51>61 41>51", "31>41 21>31 11>21", "01>11"]
+}
+
+test "a new thread finishes the line that the last one joined in the middle" {
+  expect moves("50 51, c0 c1, 02 a2")
+    == ["51>50 52>42 62>52 72>62 82>72 92>82 a2>92", "12>02 22>12 32>22 42>32", "c1>c0"]
 }
 
 fn thousandths(from: Hole, to: Hole) -> Int {

@@ -321,6 +321,20 @@ test "lines that meet take the thread of working each from end to end" with scen
   })
 }
 
+test "a line that's joined in the middle is finished by another thread" with scenarios {
+  count = """
+    Color  Crosses  Backstitches  Threads  To cut    Used
+    black        0            12        3  1.35 m  0.31 m
+    Total        0            12        3  1.35 m  0.31 m
+
+    """
+  lines = "backstitch k: 5,0 5,1\nbackstitch k: 12,0 12,1\nbackstitch k: 0,2 10,2\n"
+  with_tool(() => {
+    expect stitch("k = black\n............\n............\n{lines}")
+      == CommandResult { stdout: count }
+  })
+}
+
 test "a mistake in backstitch is reported with its line's number" with scenarios {
   with_tool(() => {
     expect stitch("r = red\nk = black\nrrr\nbackstitch k: 0,0 3,0\nbackstitch r: 2,0 1,0\n")
