@@ -237,6 +237,19 @@ fn Needle.can_reach(self, segment: Segment) -> Bool {
   @can_sew(segment.left, segment.right) or @can_sew(segment.right, segment.left)
 }
 
+// Checks the first stitch of a newly cut thread or a leftover. `last` is the stitch before it.
+fn Drawing.expect_neat_start(self, last: Stitch?, stitch: Stitch) {
+  place = @place_of(stitch)
+
+  // It goes back to the line that the last start was on, or else to the first that isn't finished.
+  var lines = List.filled_by(@lines.size, line => line)
+  if last is some(before) { lines.insert(0, @place_of(before).line) }
+  expect lines.first_where(line => not @left_of(line).is_empty()) == place.line
+
+  // A start can reach any hole, so it's never in the middle.
+  expect @unsewn_beside(place).size < 2
+}
+
 // Checks a stitch that a thread goes on to after the one at `last`.
 fn Drawing.expect_neat_step(self, needle: Needle, last: Place, stitch: Stitch) {
   place = @place_of(stitch)
@@ -275,21 +288,21 @@ fn expect_neat_lines(
   }
 
   planned = plan.make(chart.parse(text), given, jump, :backslash, reuse)
+  var last: Stitch? = none
   for thread in planned.flosses[0].backstitch_threads {
     var left: Int = thread.limits.length
     for index, stitch in thread.stitches {
-      if index == 0 {
-        // A start can reach any hole, so it's never in the middle.
-        expect drawing.unsewn_beside(drawing.place_of(stitch)).size < 2
-      } else {
-        before = thread.stitches[index - 1]
+      if index > 0 and last is some(before) {
         needle = Needle { hole: before.down(), jump, left }
         drawing.expect_neat_step(needle, drawing.place_of(before), stitch)
         left -= thousandths(needle.hole, stitch.up())
+      } else {
+        drawing.expect_neat_start(last, stitch)
       }
 
       left -= thousandths(stitch.up(), stitch.down()) + 400
       expect drawing.unsewn.swap_remove(Segment.between(stitch.up(), stitch.down()))
+      last = stitch
     }
   }
 
