@@ -46,8 +46,8 @@ None.
 - A stitch that two lines share belongs to the first of them.
 - A line may be worked from either end. A backstitch is sewn the other way round if coming up one
   stitch ahead would take too long a jump, too much thread, or the hole that the needle just went down.
-- A new thread carries on with the line that the last one was on, or else starts the chart's first
-  line that isn't finished.
+- A start carries on from the last stitch, or else from the first unsewn stitch of that stitch's line.
+  If the line is finished, it takes the chart's first line that isn't.
 - Running a thread under other stitches isn't planned for.
 - The spaces around a line are skipped, but a grid whose rows aren't all indented alike is refused.
 - A title, a line of the key or a line of backstitch may stand between two rows. It isn't a row, and

@@ -93,7 +93,9 @@ exit 2, if it's too short for the longest backstitch and two tails.
 A line is one `backstitch` line of the chart, whatever other lines it touches or crosses.
 - A thread follows its line for as long as it can sew the next stitch.
 - It joins a line in the middle only if it can't reach an end of what's left of it.
-- It isn't ended while it could go on to another backstitch of its color.
+- The color's next start, newly cut or a leftover, goes back to the line that the last one was on, if
+  any of it is unsewn.
+- A thread isn't ended while it could go on to another backstitch of its color.
 
 The count gets a `Backstitches` column, and a color's threads and lengths cover both kinds of stitch.
 The video numbers them together, as in "Bark backstitch, thread 8 of 14". The second sample is the

@@ -25,16 +25,38 @@ fn Step.stitch(self) -> Stitch {
 }
 
 // The segments are in the chart's order, so those that follow each other on a line are neighbors.
-data Lines { segments: read Backstitches, by_hole: Map<Hole, List<Segment>> }
+data Lines {
+  segments: read Backstitches,
+  by_hole: Map<Hole, List<Segment>>,
+  sewn_up_to: Map<Int, Size>,  // For each line, a position that none of it is unsewn before.
+}
 
 fn Lines.new(segments: Backstitches) -> Lines {
-  var by_hole = Map<Hole, List<Segment>>()
-  for segment, _ in segments {
+  var by_hole = Map<Hole, List<Segment>>(), sewn_up_to = Map<Int, Size>()
+  for position in 0..segments.size {
+    (segment, line) = (segments.key_at(position), segments.value_at(position))
+    if not sewn_up_to.has(line) { sewn_up_to[line] = position }
     by_hole.get_or_insert(segment.left, []).push(segment)
     by_hole.get_or_insert(segment.right, []).push(segment)
   }
 
-  Lines { segments, by_hole }
+  Lines { segments, by_hole, sewn_up_to }
+}
+
+// Returns the first unsewn segment on this one's line. It searches on from where it last stopped,
+// since many threads may come back to one long line.
+fn Lines.first_unsewn(edit self, on_line: Segment, unsewn: Set<Segment>) -> Segment? {
+  claim if result is some(segment) { unsewn.has(segment) }
+
+  line = try @segments.get(on_line)
+  edit position = try @sewn_up_to.get(line)
+  while position < @segments.size and @segments.value_at(position) == line {
+    segment = @segments.key_at(position)
+    if unsewn.has(segment) { return segment }
+    position += 1
+  }
+
+  none
 }
 
 // Returns the step that carries on from this end of the segment, if its line has an unsewn one.
@@ -153,9 +175,10 @@ fn Lines.next_step(self, thread: Thread, last: Step, unsewn: Set<Segment>) -> St
 }
 
 // Returns a new thread's first step, which doesn't come up where the last thread went down. It
-// carries on from that thread's last step if it can, and otherwise begins a line at `start`.
+// carries on from that thread's last step if it can, or else goes back to the rest of that line. If
+// that's finished, it begins at `start`.
 fn Lines.first_step(
-  self,
+  edit self,
   last: Step?,
   start: Segment,
   last_hole: Hole?,
@@ -164,8 +187,10 @@ fn Lines.first_step(
   claim unsewn.has(result.segment) or result.segment == start
   claim last_hole != result.stitch().up()
 
-  rightward = Step { segment: start, heads_right: true }
-  var step = Step { segment: start, heads_right: @starts_at_end(rightward, unsewn) }
+  rest = if last is some(before) { @first_unsewn(before.segment, unsewn) } else { none }
+  segment = rest else start
+  rightward = Step { segment, heads_right: true }
+  var step = Step { segment, heads_right: @starts_at_end(rightward, unsewn) }
   if last is some(before) and @step_beyond(before.segment, before.ahead(), unsewn) is some(onward) {
     step = onward
   }
@@ -238,7 +263,7 @@ pub fn threads_for(
 
   claim sews_exactly(stitches_from(result), segments)
 
-  lines = Lines(segments)
+  var lines = Lines(segments)
   var unsewn = Set.of(segments.keys()), threads = List<Thread>(), last: Step? = none
   spec given = unsewn
   for start, _ in segments {
