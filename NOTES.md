@@ -47,7 +47,9 @@ None.
 - A line may be worked from either end. A backstitch is sewn the other way round if coming up one
   stitch ahead would take too long a jump, too much thread, or the hole that the needle just went down.
 - A start carries on from the last stitch, or else from the first unsewn stitch of that stitch's line.
-  If the line is finished, it takes the chart's first line that isn't.
+  If the line is finished, it goes on along its chain, or else takes the first line that isn't.
+- Lines that follow each other in the chart and meet end to end are a chain, as the fox's outline is.
+  It's worked like one line, as far as the rules for each of its lines allow.
 - Running a thread under other stitches isn't planned for.
 - The spaces around a line are skipped, but a grid whose rows aren't all indented alike is refused.
 - A title, a line of the key or a line of backstitch may stand between two rows. It isn't a row, and

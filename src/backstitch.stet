@@ -59,14 +59,24 @@ fn Lines.first_unsewn(edit self, on_line: Segment, unsewn: Set<Segment>) -> Segm
   none
 }
 
-// Returns the step that carries on from this end of the segment, if its line has an unsewn one.
-fn Lines.step_beyond(self, segment: Segment, end: Hole, unsewn: Set<Segment>) -> Step? {
+// A long outline is often written as a chain of lines, each of which meets the one before it. The
+// rules are about lines, and a chain is followed only as far as they allow.
+type Along = line | chain
+
+// Returns the step that carries on from this end of the segment, if there's an unsewn one.
+fn Lines.step_beyond(
+  self,
+  segment: Segment,
+  end: Hole,
+  along: Along,
+  unsewn: Set<Segment>,
+) -> Step? {
   claim if result is some(step) { unsewn.has(step.segment) }
 
   position = try @segments.position(segment)
-  line = @segments.value_at(position)
   for index in [position + 1, position - 1] {
-    if not 0 <= index < @segments.size or @segments.value_at(index) != line { continue }
+    if not 0 <= index < @segments.size { continue }
+    if along == :line and @segments.value_at(index) != @segments.value_at(position) { continue }
     next = @segments.key_at(index)
     if unsewn.has(next) and (next.left == end or next.right == end) {
       return Step { segment: next, heads_right: next.left == end }
@@ -76,9 +86,17 @@ fn Lines.step_beyond(self, segment: Segment, end: Hole, unsewn: Set<Segment>) ->
   none
 }
 
-// Whether the step leaves none of its line unsewn behind it.
-fn Lines.starts_at_end(self, step: Step, unsewn: Set<Segment>) -> Bool {
-  @step_beyond(step.segment, step.behind(), unsewn) is none
+// Whether the step leaves none of its line, or of its chain, unsewn just behind it.
+fn Lines.starts_at_end(self, step: Step, along: Along, unsewn: Set<Segment>) -> Bool {
+  @step_beyond(step.segment, step.behind(), along, unsewn) is none
+}
+
+// Returns the step that carries straight on from the last. It enters another line only at an end.
+fn Lines.step_after(self, last: Step, along: Along, unsewn: Set<Segment>) -> Step? {
+  claim if result is some(step) { unsewn.has(step.segment) }
+
+  step = try @step_beyond(last.segment, last.ahead(), along, unsewn)
+  if along == :line or @starts_at_end(step, :line, unsewn) { step } else { none }
 }
 
 // Returns the unsewn segments that have an end within `reach` columns and rows of the hole.
@@ -142,10 +160,11 @@ fn Lines.best_step(
   }
 
   steps.min_by(step => {
-    splits_line = not @starts_at_end(step, unsewn)
+    splits_line = not @starts_at_end(step, :line, unsewn)
+    splits_chain = not @starts_at_end(step, :chain, unsewn)
     leaves_gap = step.behind() != last.ahead()
     jump = jump_length(last.stitch(), step.stitch())
-    (splits_line, step.is_flipped, leaves_gap, jump, step.behind().y, step.behind().x)
+    (splits_line, splits_chain, step.is_flipped, leaves_gap, jump, step.behind().y, step.behind().x)
   })
 }
 
@@ -153,14 +172,19 @@ fn Lines.best_step(
 fn Lines.next_step(self, thread: Thread, last: Step, unsewn: Set<Segment>) -> Step? {
   claim if result is some(step) { unsewn.has(step.segment) and can_sew(thread, step) }
 
-  if @step_beyond(last.segment, last.ahead(), unsewn) is some(onward) {
-    if fit_to(thread, onward) is some(step) { return step }
+  if @step_after(last, :line, unsewn) is some(onward) and fit_to(thread, onward) is some(step) {
+    return step
   }
 
   // The line may also go on behind a stitch that joined it in the middle, or round a closed loop.
   adjoining = @segments_near(last.ahead(), 0, unsewn) + @segments_near(last.behind(), 0, unsewn)
   on_line = adjoining.filter(segment => @segments.get(segment) == @segments.get(last.segment))
-  if @best_step(thread, last, on_line, unsewn) is some(step) and @starts_at_end(step, unsewn) {
+  if @best_step(thread, last, on_line, unsewn) is some(step)
+      and @starts_at_end(step, :line, unsewn) {
+    return step
+  }
+
+  if @step_after(last, :chain, unsewn) is some(onward) and fit_to(thread, onward) is some(step) {
     return step
   }
 
@@ -168,15 +192,32 @@ fn Lines.next_step(self, thread: Thread, last: Step, unsewn: Set<Segment>) -> St
   for reach in route.reaches(thread, next_line_reach, thread.limits.jump) {
     segments = @segments_near(last.stitch().down(), reach, unsewn)
     best = @best_step(thread, last, segments, unsewn)
-    if best is some(step) and not step.is_flipped and @starts_at_end(step, unsewn) { break }
+    if best is some(step) and not step.is_flipped and @starts_at_end(step, :chain, unsewn) { break }
   }
 
   best
 }
 
+// Returns a step that begins on this segment, which is the first of what's left of its line.
+fn Lines.step_from(self, segment: Segment, unsewn: Set<Segment>) -> Step {
+  claim result.segment == segment
+
+  goes_on_right = @step_beyond(segment, segment.right, :line, unsewn) is not none
+  goes_on_left = @step_beyond(segment, segment.left, :chain, unsewn) is not none
+  Step { segment, heads_right: goes_on_right or not goes_on_left }
+}
+
+// Returns the step that a new thread takes up the last one's work with. It leaves that thread's
+// line for the next in its chain only once all of it is sewn.
+fn Lines.step_to_resume(edit self, last: Step, unsewn: Set<Segment>) -> Step? {
+  claim if result is some(step) { unsewn.has(step.segment) }
+
+  rest = @first_unsewn(last.segment, unsewn) else return @step_after(last, :chain, unsewn)
+  @step_after(last, :line, unsewn) else @step_from(rest, unsewn)
+}
+
 // Returns a new thread's first step, which doesn't come up where the last thread went down. It
-// carries on from that thread's last step if it can, or else goes back to the rest of that line. If
-// that's finished, it begins at `start`.
+// takes up that thread's work if it can, and otherwise begins a line at `start`.
 fn Lines.first_step(
   edit self,
   last: Step?,
@@ -187,14 +228,8 @@ fn Lines.first_step(
   claim unsewn.has(result.segment) or result.segment == start
   claim last_hole != result.stitch().up()
 
-  rest = if last is some(before) { @first_unsewn(before.segment, unsewn) } else { none }
-  segment = rest else start
-  rightward = Step { segment, heads_right: true }
-  var step = Step { segment, heads_right: @starts_at_end(rightward, unsewn) }
-  if last is some(before) and @step_beyond(before.segment, before.ahead(), unsewn) is some(onward) {
-    step = onward
-  }
-
+  resumed = if last is some(before) { @step_to_resume(before, unsewn) } else { none }
+  step = resumed else @step_from(start, unsewn)
   Step { ..step, is_flipped: last_hole == step.ahead() }
 }
 

@@ -102,6 +102,13 @@ test "a new thread finishes the line that the last one joined in the middle" {
     == ["51>50 52>42 62>52 72>62 82>72 92>82 a2>92", "12>02 22>12 32>22 42>32", "c1>c0"]
 }
 
+test "an outline that's written as a chain of lines is followed like one line" {
+  expect moves("30 20, 20 10, 10 00") == moves("30 00")
+  expect moves("00 20, 20 42, 01 11", jump: 2) == moves("00 20 42, 01 11", jump: 2)
+  expect moves("90 80, 00 30, 30 60, 60 70", length: 4800) == moves("90 80, 00 70", length: 4800)
+  expect moves("41 42, 00 40, 40 90", jump: 5) == moves("41 42, 00 90", jump: 5)
+}
+
 fn thousandths(from: Hole, to: Hole) -> Int {
   squared = F64(to.x - from.x).powi(2) + F64(to.y - from.y).powi(2)
   (squared.sqrt() * 1000.0).ceil().to_int() else panic("the cloth is small")
@@ -241,10 +248,17 @@ fn Needle.can_reach(self, segment: Segment) -> Bool {
 fn Drawing.expect_neat_start(self, last: Stitch?, stitch: Stitch) {
   place = @place_of(stitch)
 
-  // It goes back to the line that the last start was on, or else to the first that isn't finished.
-  var lines = List.filled_by(@lines.size, line => line)
-  if last is some(before) { lines.insert(0, @place_of(before).line) }
-  expect lines.first_where(line => not @left_of(line).is_empty()) == place.line
+  // It goes back to the line that the last start was on. If that's finished, it goes on along the
+  // chain, or else to the first line that isn't finished.
+  if last is some(before) and not @left_of(@place_of(before).line).is_empty() {
+    expect place.line == @place_of(before).line
+  } else {
+    is_chained = last is some(before)
+      and (@place_of(before).line - place.line).abs() == 1
+      and [before.up(), before.down()].any(hole => hole == stitch.up() or hole == stitch.down())
+    expect is_chained
+      or List.filled_by(place.line, line => @left_of(line)).all(rest => rest.is_empty())
+  }
 
   // A start can reach any hole, so it's never in the middle.
   expect @unsewn_beside(place).size < 2
