@@ -31,7 +31,6 @@ None.
   and reuses whatever can be sewn with.
 - A leftover starts where a newly cut thread would. It isn't taken to a shorter backstitch elsewhere.
 - A leftover that's too short for a cross is still used for backstitch, if that's its kind and it fits.
-- Leftovers change where a color's later threads end, so now and then `--reuse` cuts a thread more.
 - What's lost in rounding a leftover down isn't counted in "Used".
 - The route is neat and thrifty, and need not be the best possible.
 - A jump may pass behind bare cloth, since `--jump` is the stitcher's limit on that.

@@ -144,6 +144,10 @@ Gold              6             0        1   0.45 m   0.22 m
 Total           568           184       27  12.15 m  10.31 m
 ```
 
+`--reuse` may now and then cost a color one more thread, since leftovers change where its later
+threads end. On the fox with whiskers, with `--thread 30 --count 16`, `--reuse 15` takes Fox orange
+from 14 threads to 15, though the total falls.
+
 ## What's proved and what's tested
 
 Proved of every route that's planned, for any chart and options. A thread here may be newly cut or a

@@ -370,6 +370,14 @@ test "the thread count of the fox with whiskers is the one in README.md" with sc
   })
 }
 
+test "--reuse costs Fox orange the thread that README.md warns of" with scenarios {
+  (reuse, threads) = each(("", 14), ("--reuse 15", 15))
+  with_tool(() => {
+    expect stitch(fox_with_whiskers, "--thread 30 --count 16 {reuse}").stdout
+      .contains("Fox orange      293             0       {threads} ")
+  })
+}
+
 test "lone crosses share a thread only if leftovers are asked for" with scenarios {
   (options, figures) = each(("--reuse 15", "2  0.90 m"), ("", "6  2.70 m"))
   count = """
