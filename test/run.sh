@@ -114,6 +114,16 @@ awk 'BEGIN {
 grep -q '^Total  *0  *100450 ' counts
 [ "$(grep -c 'class="backstitch"' mesh.svg)" = 100450 ]
 
+# The longest line there can be, which threads keep joining in the middle from short lines beside it.
+awk 'BEGIN {
+  print "k = black"
+  for (y = 0; y < 2; y++) { for (x = 0; x < 1000000; x++) printf "."; print "" }
+  for (x = 5; x < 1000000; x += 37) print "backstitch k: " x ",0 " x ",1"
+  print "backstitch k: 0,2 1000000,2"
+}' > comb.txt
+"$PROGRAM" comb.txt /dev/null > counts
+grep -q '^Total  *0  *1027027 ' counts
+
 # A color with very many starts. Each thread sews four lone crosses.
 awk 'BEGIN {
   print "r = red"
