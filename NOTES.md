@@ -61,7 +61,7 @@ None.
 - A symbol is one Unicode code point, so an emoji that's made of several, such as ❤️, is refused.
 - A long title or name is set smaller to fit, by a guess at its width, since the viewer picks the font.
 - A chart with neither crosses nor backstitch is refused.
-- A link goes by its own name, so `video.svg` is saved through, whatever it leads to.
+- A link goes by its own name, so `video.svg` replaces whatever it leads to, other than the chart.
 - A file that standard output or error is appended to is still refused by its own name, as in
   `chart.txt log >> log`, since that would replace it. Any link to it counts as the stream.
 - A mistake in the chart or the options is reported ahead of a file that won't be replaced.
