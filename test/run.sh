@@ -87,6 +87,12 @@ for name in /dev/stderr /dev/fd/2 to-error to-log; do
   cmp counts printed
 done
 
+# A link to the file doesn't replace it when that stream can't be written.
+cp kept.txt log
+exits_with 3 berry.txt to-log 1< log
+if "$PROGRAM" berry.txt to-log 2< log; then exit 1; fi
+cmp kept.txt log
+
 # A new name, a device and a named pipe don't have to end in .svg.
 "$PROGRAM" berry.txt new.txt | cmp counts
 cmp berry.svg new.txt
