@@ -185,9 +185,8 @@ Proved of the command:
 - It saves to a file only after finding that it isn't the one that it read. That it touches no
   files but CHART, SVG, /dev/stdout and /dev/stderr is checked at run time, by the limits in
   package.stet.
-- Unless the name ends in `.svg`, it saves only after finding that there's no file with something in
-  it, or that the name is a link to where standard output or error goes. That such a link is appended
-  to, and that the other names aren't refused, is only tested.
+- Unless the name that you gave ends in `.svg`, it saves there only after finding no file with
+  something in it. That it doesn't refuse too much, and writes to the right stream, is only tested.
 
 Where the proofs stop:
 - The file is looked at just before it's saved. What another program puts there during the save may

@@ -40,18 +40,19 @@ fn report_error(exit_code: u8, message: Str) -> u8 {
   io.report(exit_code, "needle: {system.unquoted_line(message)}")
 }
 
-fn stdout_path() -> Path { "/dev/stdout" }
-fn stderr_path() -> Path { "/dev/stderr" }
+type Destination = named_file | stdout | stderr | refused
 
-// Whether saving to the path would replace a file that has something in it.
-fn would_lose_contents(out: Path) -> Bool {
-  file = io.stat(out) else return false
-  if file.kind != :file or file.size == 0 { return false }
+// Decides where the SVG can go. Only a `.svg` name replaces a file that has something in it.
+fn destination_for(name: Str, path: Path) -> Destination {
+  if name.lower_ascii().ends_with(".svg") { return :named_file }
+  file = io.stat(path) else return :named_file
+  if file.kind != :file or file.size == 0 { return :named_file }
 
-  // A link such as /dev/stdout is written as a stream. The same file is replaced if it's named
-  // directly, as in `needle chart.txt log >> log`.
-  if io.stat_no_follow(out)?.kind != :link { return true }
-  not (io.is_same_file(out, stdout_path()) or io.is_same_file(out, stderr_path()))
+  // A link such as /dev/stdout stands for a stream that's appended to the file. The file's own name
+  // doesn't, as in `needle chart.txt log >> log`.
+  if io.stat_no_follow(path)?.kind != :link { return :refused }
+  if io.is_same_file(path, "/dev/stdout") { return :stdout }
+  if io.is_same_file(path, "/dev/stderr") { :stderr } else { :refused }
 }
 
 fn main() -> u8 {
@@ -80,18 +81,13 @@ fn main() -> u8 {
     }
   }
 
-  // Nor is anything saved over a file that has something in it, unless it was named as an SVG. A
-  // link to standard output or error is written as a stream, which replaces nothing.
+  // Nor is anything saved over a file that has something in it, unless it was named as an SVG.
   claim before io.save_or_print(out, _) {
     out is some(target) and any cli.read<Options>(_, _, _, _, _) returned asked {
       identical(target, asked.out.path())
         and (asked.out.text().lower_ascii().ends_with(".svg")
           or last io.stat(target) returned none
-          or (last io.stat(target) returned some(file) and (file.kind != :file or file.size == 0))
-          or (last io.stat_no_follow(target) returned some(name)
-            and name.kind == :link
-            and (io.is_same_file(target, stdout_path()) returned true
-              or io.is_same_file(target, stderr_path()) returned true)))
+          or (last io.stat(target) returned some(file) and (file.kind != :file or file.size == 0)))
     }
   }
 
@@ -117,22 +113,23 @@ fn main() -> u8 {
   svg = picture.svg(planned, options.speed)
 
   // This is asked first, since saving replaces the file.
-  is_printed = io.is_same_file(options.out.path(), stdout_path()) catch e {
+  is_printed = io.is_same_file(options.out.path(), "/dev/stdout") catch e {
     return report_error(3, "{e}")
   }
 
   // This is asked last, since the file may have been filled while the route was planned.
   name = options.out.text()
-  is_svg = name.lower_ascii().ends_with(".svg")
-  is_protected = (not is_svg and would_lose_contents(options.out.path())) catch e {
-    return report_error(3, "{e}")
+  destination = destination_for(name, options.out.path()) catch e { return report_error(3, "{e}") }
+  match destination {
+    :named_file => io.save_or_print(options.out.path(), add => add(svg)) catch e {
+      return report_error(3, "{e}")
+    }
+    :stdout => io.write_stdout(svg) catch e { return report_error(3, "{e}") }
+    :stderr => if Stderr.write(svg) is not :done { return 3 }
+    :refused => {
+      return report_error(2, "{name} already has something in it, and only .svg files are replaced")
+    }
   }
-
-  if is_protected {
-    return report_error(2, "{name} already has something in it, and only .svg files are replaced")
-  }
-
-  io.save_or_print(options.out.path(), add => add(svg)) catch e { return report_error(3, "{e}") }
 
   // The thread count would spoil an SVG that it followed.
   if is_printed {
