@@ -109,6 +109,12 @@ test "an outline that's written as a chain of lines is followed like one line" {
   expect moves("41 42, 00 40, 40 90", jump: 5) == moves("41 42, 00 90", jump: 5)
 }
 
+test "a start heads along its line, or else toward its chain, or else to the right" {
+  expect moves("10 30, 10 11")[0].starts_with("20>10")
+  expect moves("10 20, 10 11")[0].starts_with("10>20")
+  expect moves("20 10") == ["20>10"]
+}
+
 fn thousandths(from: Hole, to: Hole) -> Int {
   squared = F64(to.x - from.x).powi(2) + F64(to.y - from.y).powi(2)
   (squared.sqrt() * 1000.0).ceil().to_int() else panic("the cloth is small")

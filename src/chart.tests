@@ -184,6 +184,11 @@ test "empty lines around the grid and the spaces around a row aren't squares" {
   expect chart.flosses[0].crosses == Set.of([Square { x: 0, y: 0 }, Square { x: 1, y: 1 }])
 }
 
+test "a mistake in a row is reported ahead of the empty line above it" {
+  expect parse("r = red\nr\n\n r") fails :on_line(4, :uneven_indent)
+  expect parse("r = red\nr\n\nrr") fails :on_line(4, :uneven_row(2, 1))
+}
+
 test "refuses a chart that's too tall" {
   expect parse(".\n".repeat(max_side + 1)) fails :on_line(1_000_001, :too_large)
 }

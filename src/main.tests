@@ -443,3 +443,87 @@ test "--reuse is written like --tail, and is in --help" with scenarios {
     expect run_command("--help").stdout.contains("--reuse CM")
   })
 }
+
+test "a chain of lines takes the thread of one line" with scenarios {
+  count = """
+    Color  Crosses  Backstitches  Threads  To cut    Used
+    black        0             3        1  1.00 m  0.29 m
+    Total        0             3        1  1.00 m  0.29 m
+
+    """
+  lines = "backstitch k: 3,0 2,0\nbackstitch k: 2,0 1,0\nbackstitch k: 1,0 0,0\n"
+  with_tool(() => {
+    expect stitch("k = black\n...\n{lines}", "--count 1 --thread 100")
+      == CommandResult { stdout: count }
+  })
+}
+
+test "a leftover that's as long as --reuse isn't used if its tails leave no room" with scenarios {
+  count = """
+    Color  Crosses  Threads  To cut    Used
+    red          3        2  0.90 m  0.48 m
+    Total        3        2  0.90 m  0.48 m
+
+    """
+  with_tool(() => {
+    expect stitch("r = red\nr....r....r\n", "--tail 7.5 --reuse 10")
+      == CommandResult { stdout: count }
+  })
+}
+
+test "the columns line up after a long name, or one in wide characters" with scenarios {
+  count = """
+    Color            Crosses  Threads  To cut    Used
+    Berry (DMC 666)        3        1  1.00 m  0.49 m
+    きつね色               1        1  1.00 m  0.20 m
+    Total                  4        2  2.00 m  0.69 m
+
+    """
+  text = "r = rgb(255, 0, 0) Berry (DMC 666)\nf = tan きつね色\nrrr\nf..\n"
+  with_tool(() => {
+    expect stitch(text, "--top slash --speed 3 --count 1 --thread 100")
+      == CommandResult { stdout: count }
+  })
+}
+
+test "a slope that's drawn with spaces is refused at its second row" with scenarios {
+  with_tool(() => {
+    expect stitch("r = red\n  r\n r \nr  \n")
+      == refusal("line 3: this row's indent isn't the first's. A blank square is '.'")
+  })
+}
+
+test "a mistake in a row is reported ahead of an earlier hole that's off the grid" with scenarios {
+  with_tool(() => {
+    expect stitch("k = black\nbackstitch k: 0,0 9,9\nk\nx\n")
+      == refusal("line 4: 'x' isn't in the key above this row")
+  })
+}
+
+test "a chart that's named .svg isn't saved over, and that's said first" with scenarios {
+  text = each("r = red\nr\n", "r = red\nx\n")
+  with_tool(() => {
+    scenarios.write_file("chart.svg", text)
+    ran = run_command("chart.svg chart.svg")
+    expect ran.exit_code == 2 and ran.stdout == "" and ran.stderr.contains("same file")
+    expect read_file("chart.svg") == text
+  })
+}
+
+test "a mistake in the chart is reported ahead of a file that won't be replaced" with scenarios {
+  with_tool(() => {
+    scenarios.write_file("chart", "r = red\nrr\nr\n")
+    scenarios.write_file("notes.txt", "Order more floss\n")
+    expect run_command("chart notes.txt")
+      == refusal("line 3: this row is 1 wide, but the first is 2")
+    expect read_file("notes.txt") == "Order more floss\n"
+  })
+}
+
+test "a folder that isn't there is named, and no count is printed" with scenarios {
+  with_tool(() => {
+    scenarios.write_file("chart", "r = red\nr\n")
+    ran = run_command("chart lost/out.svg")
+    expect ran.exit_code == 3 and ran.stdout == "" and ran.stderr.contains("lost")
+  })
+}
