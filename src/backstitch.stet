@@ -3,7 +3,8 @@
 import ./chart { Backstitches }
 import ./grid { Hole, Segment, Stitch, Stroke, max_side }
 import ./leftovers { Reuse, are_reused_as_asked, has_limits, next_thread }
-import ./route { Reach, always_changes_hole, starts_clear_of, stitches_from }
+import ./nearby { Reach, reaches }
+import ./route { always_changes_hole, last_hole_after, starts_clear_of, stitches_from }
 import ./thread { Limits, Thread, backstitch_length, jump_length }
 
 const next_line_reach = 3  // The next line is the best of those this near, if there's a neat one.
@@ -189,7 +190,7 @@ fn Lines.next_step(self, thread: Thread, last: Step, unsewn: Set<Segment>) -> St
   }
 
   var best: Step? = none
-  for reach in route.reaches(thread, next_line_reach, thread.limits.jump) {
+  for reach in reaches(thread, next_line_reach, thread.limits.jump) {
     segments = @segments_near(last.stitch().down(), reach, unsewn)
     best = @best_step(thread, last, segments, unsewn)
     if best is some(step) and not step.is_flipped and @starts_at_end(step, :chain, unsewn) { break }
@@ -315,7 +316,7 @@ pub fn threads_for(
       invariant starts_clear_of(last_hole, stitches_from(threads))
       decreases unsewn.size
 
-      first = lines.first_step(last, start, route.last_hole_after(threads, last_hole), unsewn)
+      first = lines.first_step(last, start, last_hole_after(threads, last_hole), unsewn)
       unused = next_thread(threads, backstitch_length(first.segment), limits, reuse)
       (thread, ending) = lines.plan_thread(unused, first, edit unsewn)
       threads.push(thread)

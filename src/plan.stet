@@ -2,6 +2,7 @@
 import unicode
 import ./backstitch
 import ./chart { Chart, Floss }
+import ./cross_stitch
 import ./grid { Hole, Slant, Square, Stitch }
 import ./layers { are_whole_crosses, whole_cross }
 import ./leftovers { Reuse, are_reused_as_asked, has_limits, left_by }
@@ -67,7 +68,7 @@ spec fn has_thread_enough(part: FlossPlan, supplies: Supplies) -> Bool {
 // A color's threads lay two diagonals on each of its crosses, with `top` last, and none elsewhere.
 spec fn is_stitched_exactly(part: FlossPlan, top: Slant) -> Bool {
   every square: Square {
-    route.layers_from(square, part.cross_threads)
+    cross_stitch.layers_from(square, part.cross_threads)
       == if part.floss.crosses.has(square) { whole_cross(top) } else { [] }
   }
 }
@@ -103,7 +104,7 @@ fn plan_crosses(
   for floss in flosses {
     invariant last_hole == route.hole_after(cross_route(parts), none)
 
-    cross_threads = route.threads_for(floss.crosses, limits, top, last_hole, reuse)
+    cross_threads = cross_stitch.threads_for(floss.crosses, limits, top, last_hole, reuse)
     last_hole = route.last_hole_after(cross_threads, last_hole)
     parts.push(FlossPlan { floss, cross_threads })
   }
