@@ -1,9 +1,9 @@
 // Chooses the order of one color's backstitches. A thread follows a line of the chart to its end,
 // and then goes on to another, until it can sew no backstitch that's within a jump.
 import ./chart { Backstitches }
-import ./grid { Hole, Segment, Stitch, Stroke, max_side }
+import ./grid { Hole, Segment, Stitch, Stroke }
 import ./leftovers { Reuse, are_reused_as_asked, has_limits, next_thread }
-import ./nearby { Reach, reaches }
+import ./nearby { Reach, Window, reaches }
 import ./route { always_changes_hole, last_hole_after, starts_clear_of, stitches_from }
 import ./thread { Limits, Thread, backstitch_length, jump_length }
 
@@ -104,32 +104,15 @@ fn Lines.step_after(self, last: Step, along: Along, unsewn: Set<Segment>) -> Ste
 fn Lines.segments_near(self, hole: Hole, reach: Reach, unsewn: Set<Segment>) -> List<Segment> {
   claim every segment in result { unsewn.has(segment) }
 
-  (left, right) = (max(hole.x - reach, 0), min(hole.x + reach, max_side))
-  (top, bottom) = (max(hole.y - reach, 0), min(hole.y + reach, max_side))
-
-  // A long jump between a few lines would otherwise look at a great many empty holes.
-  if unsewn.size < (right - left + 1) * (bottom - top + 1) {
-    return unsewn.filter_map(segment => {
-      ends = [segment.left, segment.right]
-      if ends.any(end => left <= end.x <= right and top <= end.y <= bottom) {
-        segment
-      } else {
-        none
-      }
-    })
-  }
-
-  var found = List<Segment>()
-  for y in top..=bottom {
-    for x in left..=right {
-      segments = @by_hole.get(Hole { x, y }) else continue
-      for segment in segments {
-        if unsewn.has(segment) { found.push(segment) }
-      }
-    }
-  }
-
-  found
+  window = Window.around(hole, reach)
+  window.search(
+    unsewn,
+    is_inside: segment => window.has(segment.left) or window.has(segment.right),
+    offer_all_at: (end, offer) => {
+      segments = @by_hole.get(end) else return
+      for segment in segments { offer(segment) }
+    },
+  )
 }
 
 fn can_sew(thread: Thread, step: Step) -> Bool { thread.length_to_add(step.stitch()) is not none }

@@ -1,6 +1,6 @@
 import random
 import ./chart
-import ./grid { segments_along }
+import ./grid { max_side, segments_along }
 import ./plan
 import ./supplies { Supplies }
 

@@ -4,7 +4,7 @@
 import ./grid { Hole, Slant, Square, SquareIndex, Stitch, max_side }
 import ./layers { are_diagonals, are_whole_crosses, layers_on, whole_cross }
 import ./leftovers { Reuse, are_reused_as_asked, has_limits, next_thread }
-import ./nearby { Reach, reaches }
+import ./nearby { Reach, Window, reaches }
 import ./route { always_changes_hole, last_hole_after, starts_clear_of, stitches_from }
 import ./thread { Limits, Thread, cross_length }
 import ./trip { Trip }
@@ -20,26 +20,16 @@ const stray_reach = 2  // Going farther for stray crosses saved hardly any threa
 fn squares_near(unstitched: Set<Square>, hole: Hole, reach: Reach) -> List<Square> {
   claim every square in result { unstitched.has(square) }
 
-  left = max(hole.x - reach - 1, 0)
-  right = min(hole.x + reach, max_side - 1)
-  top = max(hole.y - reach - 1, 0)
-  bottom = min(hole.y + reach, max_side - 1)
-
-  // A long jump over a sparse color would otherwise look at a great many blank squares.
-  if unstitched.size < (right - left + 1) * (bottom - top + 1) {
-    return unstitched.filter_map(square => {
-      if left <= square.x <= right and top <= square.y <= bottom { square } else { none }
-    })
-  }
-
-  var found = List<Square>()
-  for y in top..=bottom {
-    for x in left..=right {
-      if unstitched.has(Square { x, y }) { found.push(Square { x, y }) }
-    }
-  }
-
-  found
+  // A square goes by its top left corner, which may be a column and a row beyond the one in reach.
+  near = Window.around(hole, reach)
+  window = Window { ..near, left: max(near.left - 1, 0), top: max(near.top - 1, 0) }
+  window.search(
+    unstitched,
+    is_inside: square => window.has(Hole { x: square.x, y: square.y }),
+    offer_all_at: (Hole { x, y }, offer) => {
+      if x < max_side and y < max_side { offer(Square { x, y }) }
+    },
+  )
 }
 
 fn is_unstitched(unstitched: Set<Square>, square: Square?) -> Bool {
