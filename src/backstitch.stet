@@ -3,117 +3,12 @@
 import ./chart { Backstitches }
 import ./grid { Hole, Segment, Stitch, Stroke }
 import ./leftovers { Reuse, are_reused_as_asked, has_limits, next_thread }
-import ./nearby { Reach, Window, reaches }
+import ./lines { Lines, Step }
+import ./nearby { reaches }
 import ./route { always_changes_hole, last_hole_after, starts_clear_of, stitches_from }
 import ./thread { Limits, Thread, backstitch_length, jump_length }
 
 const next_line_reach = 3  // The next line is the best of those this near, if there's a neat one.
-
-// One stitch's way along a line. The needle comes up at the hole ahead and goes down at the one
-// behind, unless the step is flipped.
-data Step { segment: Segment, heads_right: Bool, is_flipped: Bool = false }
-
-fn Step.ahead(self) -> Hole {
-  if @heads_right { @segment.right } else { @segment.left }
-}
-
-fn Step.behind(self) -> Hole {
-  if @heads_right { @segment.left } else { @segment.right }
-}
-
-fn Step.stitch(self) -> Stitch {
-  Stitch { stroke: :backstitch(@segment), is_rightward: @heads_right == @is_flipped }
-}
-
-// The segments are in the chart's order, so those that follow each other on a line are neighbors.
-data Lines {
-  segments: read Backstitches,
-  by_hole: Map<Hole, List<Segment>>,
-  sewn_up_to: Map<Int, Size>,  // For each line, a position that none of it is unsewn before.
-}
-
-fn Lines.new(segments: Backstitches) -> Lines {
-  var by_hole = Map<Hole, List<Segment>>(), sewn_up_to = Map<Int, Size>()
-  for position in 0..segments.size {
-    (segment, line) = (segments.key_at(position), segments.value_at(position))
-    if not sewn_up_to.has(line) { sewn_up_to[line] = position }
-    by_hole.get_or_insert(segment.left, []).push(segment)
-    by_hole.get_or_insert(segment.right, []).push(segment)
-  }
-
-  Lines { segments, by_hole, sewn_up_to }
-}
-
-// Returns the first unsewn segment on this one's line. It searches on from where it last stopped,
-// since many threads may come back to one long line.
-fn Lines.first_unsewn(edit self, on_line: Segment, unsewn: Set<Segment>) -> Segment? {
-  claim if result is some(segment) { unsewn.has(segment) }
-
-  line = try @segments.get(on_line)
-  edit position = try @sewn_up_to.get(line)
-  while position < @segments.size and @segments.value_at(position) == line {
-    segment = @segments.key_at(position)
-    if unsewn.has(segment) { return segment }
-    position += 1
-  }
-
-  none
-}
-
-// A long outline is often written as a chain of lines, each of which meets the one before it. The
-// rules are about lines, and a chain is followed only as far as they allow.
-type Along = line | chain
-
-// Returns the step that carries on from this end of the segment, if there's an unsewn one.
-fn Lines.step_beyond(
-  self,
-  segment: Segment,
-  end: Hole,
-  along: Along,
-  unsewn: Set<Segment>,
-) -> Step? {
-  claim if result is some(step) { unsewn.has(step.segment) }
-
-  position = try @segments.position(segment)
-  for index in [position + 1, position - 1] {
-    if not 0 <= index < @segments.size { continue }
-    if along == :line and @segments.value_at(index) != @segments.value_at(position) { continue }
-    next = @segments.key_at(index)
-    if unsewn.has(next) and (next.left == end or next.right == end) {
-      return Step { segment: next, heads_right: next.left == end }
-    }
-  }
-
-  none
-}
-
-// Whether the step leaves none of its line, or of its chain, unsewn just behind it.
-fn Lines.starts_at_end(self, step: Step, along: Along, unsewn: Set<Segment>) -> Bool {
-  @step_beyond(step.segment, step.behind(), along, unsewn) is none
-}
-
-// Returns the step that carries straight on from the last. It enters another line only at an end.
-fn Lines.step_after(self, last: Step, along: Along, unsewn: Set<Segment>) -> Step? {
-  claim if result is some(step) { unsewn.has(step.segment) }
-
-  step = try @step_beyond(last.segment, last.ahead(), along, unsewn)
-  if along == :line or @starts_at_end(step, :line, unsewn) { step } else { none }
-}
-
-// Returns the unsewn segments that have an end within `reach` columns and rows of the hole.
-fn Lines.segments_near(self, hole: Hole, reach: Reach, unsewn: Set<Segment>) -> List<Segment> {
-  claim every segment in result { unsewn.has(segment) }
-
-  window = Window.around(hole, reach)
-  window.search(
-    unsewn,
-    is_inside: segment => window.has(segment.left) or window.has(segment.right),
-    offer_all_at: (end, offer) => {
-      segments = @by_hole.get(end) else return
-      for segment in segments { offer(segment) }
-    },
-  )
-}
 
 fn can_sew(thread: Thread, step: Step) -> Bool { thread.length_to_add(step.stitch()) is not none }
 
@@ -127,13 +22,7 @@ fn fit_to(thread: Thread, step: Step) -> Step? {
 }
 
 // Returns the neatest step on any of the segments that the thread could sew after `last`.
-fn Lines.best_step(
-  self,
-  thread: Thread,
-  last: Step,
-  segments: [Segment],
-  unsewn: Set<Segment>,
-) -> Step? {
+fn best_step(lines: Lines, thread: Thread, last: Step, segments: [Segment]) -> Step? {
   claim if result is some(step) { segments.has(step.segment) and can_sew(thread, step) }
 
   var steps = List<Step>()
@@ -144,76 +33,77 @@ fn Lines.best_step(
   }
 
   steps.min_by(step => {
-    splits_line = not @starts_at_end(step, :line, unsewn)
-    splits_chain = not @starts_at_end(step, :chain, unsewn)
     leaves_gap = step.behind() != last.ahead()
     jump = jump_length(last.stitch(), step.stitch())
-    (splits_line, splits_chain, step.is_flipped, leaves_gap, jump, step.behind().y, step.behind().x)
+    (Int(lines.entry_of(step)), step.is_flipped, leaves_gap, jump, step.behind().y, step.behind().x)
   })
 }
 
-// Returns the step to take after `last`, or none if the thread can sew no more backstitches.
-fn Lines.next_step(self, thread: Thread, last: Step, unsewn: Set<Segment>) -> Step? {
-  claim if result is some(step) { unsewn.has(step.segment) and can_sew(thread, step) }
+// Returns the step that carries straight on along the chain, unless it would split a line.
+fn step_along_chain(lines: Lines, last: Step) -> Step? {
+  claim if result is some(step) { lines.unsewn.has(step.segment) }
 
-  if @step_after(last, :line, unsewn) is some(onward) and fit_to(thread, onward) is some(step) {
+  step = try lines.next_on_chain(last)
+  if lines.entry_of(step) == :middle_of_line { none } else { step }
+}
+
+// Returns the step to take after `last`, or none if the thread can sew no more backstitches.
+fn next_step(lines: Lines, thread: Thread, last: Step) -> Step? {
+  claim if result is some(step) { lines.unsewn.has(step.segment) and can_sew(thread, step) }
+
+  if lines.next_on_line(last) is some(onward) and fit_to(thread, onward) is some(step) {
     return step
   }
 
   // The line may also go on behind a stitch that joined it in the middle, or round a closed loop.
-  adjoining = @segments_near(last.ahead(), 0, unsewn) + @segments_near(last.behind(), 0, unsewn)
-  on_line = adjoining.filter(segment => @segments.get(segment) == @segments.get(last.segment))
-  if @best_step(thread, last, on_line, unsewn) is some(step)
-      and @starts_at_end(step, :line, unsewn) {
+  adjoining = lines.segments_near(last.ahead(), 0) + lines.segments_near(last.behind(), 0)
+  on_line = adjoining.filter(segment => lines.are_on_one_line(segment, last.segment))
+  if best_step(lines, thread, last, on_line) is some(step)
+      and lines.entry_of(step) != :middle_of_line {
     return step
   }
 
-  if @step_after(last, :chain, unsewn) is some(onward) and fit_to(thread, onward) is some(step) {
+  if step_along_chain(lines, last) is some(onward) and fit_to(thread, onward) is some(step) {
     return step
   }
 
   var best: Step? = none
   for reach in reaches(thread, next_line_reach, thread.limits.jump) {
-    segments = @segments_near(last.stitch().down(), reach, unsewn)
-    best = @best_step(thread, last, segments, unsewn)
-    if best is some(step) and not step.is_flipped and @starts_at_end(step, :chain, unsewn) { break }
+    best = best_step(lines, thread, last, lines.segments_near(last.stitch().down(), reach))
+    if best is some(step) and not step.is_flipped and lines.entry_of(step) == :end_of_chain {
+      break
+    }
   }
 
   best
 }
 
 // Returns a step that begins on this segment, which is the first of what's left of its line.
-fn Lines.step_from(self, segment: Segment, unsewn: Set<Segment>) -> Step {
+fn step_from(lines: Lines, segment: Segment) -> Step {
   claim result.segment == segment
 
-  goes_on_right = @step_beyond(segment, segment.right, :line, unsewn) is not none
-  goes_on_left = @step_beyond(segment, segment.left, :chain, unsewn) is not none
+  goes_on_right = lines.next_on_line(Step { segment, heads_right: true }) is not none
+  goes_on_left = lines.next_on_chain(Step { segment, heads_right: false }) is not none
   Step { segment, heads_right: goes_on_right or not goes_on_left }
 }
 
 // Returns the step that a new thread takes up the last one's work with. It leaves that thread's
 // line for the next in its chain only once all of it is sewn.
-fn Lines.step_to_resume(edit self, last: Step, unsewn: Set<Segment>) -> Step? {
-  claim if result is some(step) { unsewn.has(step.segment) }
+fn step_to_resume(edit lines: Lines, last: Step) -> Step? {
+  claim if result is some(step) { lines.unsewn.has(step.segment) }
 
-  rest = @first_unsewn(last.segment, unsewn) else return @step_after(last, :chain, unsewn)
-  @step_after(last, :line, unsewn) else @step_from(rest, unsewn)
+  rest = lines.first_unsewn_on_line(last.segment) else return step_along_chain(lines, last)
+  lines.next_on_line(last) else step_from(lines, rest)
 }
 
 // Returns a new thread's first step, which doesn't come up where the last thread went down. It
 // takes up that thread's work if it can, and otherwise begins a line at `start`.
-fn Lines.first_step(
-  edit self,
-  last: Step?,
-  start: Segment,
-  last_hole: Hole?,
-  unsewn: Set<Segment>,
-) -> Step {
-  claim unsewn.has(result.segment) or result.segment == start
+fn first_step(edit lines: Lines, last: Step?, start: Segment, last_hole: Hole?) -> Step {
+  claim lines.unsewn.has(result.segment) or result.segment == start
   claim last_hole != result.stitch().up()
 
-  resumed = if last is some(before) { @step_to_resume(before, unsewn) } else { none }
-  step = resumed else @step_from(start, unsewn)
+  resumed = if last is some(before) { step_to_resume(edit lines, before) } else { none }
+  step = resumed else step_from(lines, start)
   Step { ..step, is_flipped: last_hole == step.ahead() }
 }
 
@@ -242,25 +132,21 @@ pub spec fn sews_exactly(stitches: [Stitch], segments: Backstitches) -> Bool {
 }
 
 // Returns the thread once it's sewn from this step on, and the step that it ends with.
-fn Lines.plan_thread(
-  self,
-  unused: Thread,
-  first: Step,
-  edit unsewn: Set<Segment>,
-) -> (Thread, Step) {
+fn plan_thread(edit lines: Lines, unused: Thread, first: Step) -> (Thread, Step) {
   proved require unused.stitches.size == 0, backstitch_length(first.segment) <= unused.limits.length
-  proved require unsewn.has(first.segment)
+  proved require lines.unsewn.has(first.segment)
   claim result.0.limits == unused.limits and result.0.leftover == unused.leftover
   claim result.0.stitches.first() == first.stitch()
-  claim is_progress(result.0.stitches, old unsewn, unsewn) and unsewn.size < old unsewn.size
+  claim is_progress(result.0.stitches, old lines.unsewn, lines.unsewn)
+  claim lines.unsewn.size < old lines.unsewn.size
 
   var thread = copy unused, step = first
   loop {
-    decreases unsewn.size
+    decreases lines.unsewn.size
 
     thread.add(step.stitch())
-    unsewn.swap_remove(step.segment)
-    step = @next_step(thread, step, unsewn) else return (thread, step)
+    lines.mark_sewn(step.segment)
+    step = next_step(lines, thread, step) else return (thread, step)
   }
 }
 
@@ -282,26 +168,25 @@ pub fn threads_for(
 
   claim sews_exactly(stitches_from(result), segments)
 
-  var lines = Lines(segments)
-  var unsewn = Set.of(segments.keys()), threads = List<Thread>(), last: Step? = none
-  spec given = unsewn
+  var lines = Lines(segments), threads = List<Thread>(), last: Step? = none
+  spec given = lines.unsewn
   for start, _ in segments {
-    invariant every segment in unsewn { _rest.has(segment) }
-    invariant is_progress(stitches_from(threads), given, unsewn)
+    invariant every segment in lines.unsewn { _rest.has(segment) }
+    invariant is_progress(stitches_from(threads), given, lines.unsewn)
     invariant always_changes_hole(stitches_from(threads))
     invariant starts_clear_of(last_hole, stitches_from(threads))
 
-    spec unsewn_before = unsewn
-    while unsewn.has(start) {
-      invariant every segment in unsewn { unsewn_before.has(segment) }
-      invariant is_progress(stitches_from(threads), given, unsewn)
+    spec unsewn_before = lines.unsewn
+    while lines.unsewn.has(start) {
+      invariant every segment in lines.unsewn { unsewn_before.has(segment) }
+      invariant is_progress(stitches_from(threads), given, lines.unsewn)
       invariant always_changes_hole(stitches_from(threads))
       invariant starts_clear_of(last_hole, stitches_from(threads))
-      decreases unsewn.size
+      decreases lines.unsewn.size
 
-      first = lines.first_step(last, start, last_hole_after(threads, last_hole), unsewn)
+      first = first_step(edit lines, last, start, last_hole_after(threads, last_hole))
       unused = next_thread(threads, backstitch_length(first.segment), limits, reuse)
-      (thread, ending) = lines.plan_thread(unused, first, edit unsewn)
+      (thread, ending) = plan_thread(edit lines, unused, first)
       threads.push(thread)
       last = ending
     }
