@@ -1,5 +1,6 @@
 // Chooses the order of one color's backstitches. A thread follows a line of the chart to its end,
 // and then goes on to another, until it can sew no backstitch that's within a jump.
+// README.md's rules for lines are in `next_step`, and in `first_step` for the start of a thread.
 import ./chart { Backstitches }
 import ./grid { Hole, Segment, Stitch, Stroke }
 import ./leftovers { Reuse, are_reused_as_asked, has_limits, next_thread }
@@ -21,8 +22,38 @@ fn fit_to(thread: Thread, step: Step) -> Step? {
   if can_sew(thread, flipped) { flipped } else { none }
 }
 
+// What counts against a step, worst first. A later field only breaks a tie in the earlier ones.
+data Flaws {
+  // A thread joins a line in the middle only if it can't reach an end, so this outranks the rest.
+  entry: Int,
+
+  // The needle should come up one stitch ahead, which is the method that the video teaches.
+  is_flipped: Bool,
+
+  // The front looks like one line if each stitch meets the last, which is worth a longer jump.
+  leaves_gap: Bool,
+
+  // Of steps that look alike on the front, the one with the shortest jump takes the least thread.
+  jump: Int,
+
+  // What's still tied goes in reading order, by row and then by column.
+  place: (Int, Int),
+}
+
+Flaws is Ordered
+
+fn flaws_of(lines: Lines, last: Step, step: Step) -> Flaws {
+  Flaws {
+    entry: Int(lines.entry_of(step)),
+    is_flipped: step.is_flipped,
+    leaves_gap: step.behind() != last.ahead(),
+    jump: jump_length(last.stitch(), step.stitch()),
+    place: (step.behind().y, step.behind().x),
+  }
+}
+
 // Returns the neatest step on any of the segments that the thread could sew after `last`.
-fn best_step(lines: Lines, thread: Thread, last: Step, segments: [Segment]) -> Step? {
+fn neatest_step(lines: Lines, thread: Thread, last: Step, segments: [Segment]) -> Step? {
   claim if result is some(step) { segments.has(step.segment) and can_sew(thread, step) }
 
   var steps = List<Step>()
@@ -32,14 +63,10 @@ fn best_step(lines: Lines, thread: Thread, last: Step, segments: [Segment]) -> S
     }
   }
 
-  steps.min_by(step => {
-    leaves_gap = step.behind() != last.ahead()
-    jump = jump_length(last.stitch(), step.stitch())
-    (Int(lines.entry_of(step)), step.is_flipped, leaves_gap, jump, step.behind().y, step.behind().x)
-  })
+  steps.min_by(step => flaws_of(lines, last, step))
 }
 
-// Returns the step that carries straight on along the chain, unless it would split a line.
+// Returns the step that's straight ahead on the chain, unless it's in the middle of a line.
 fn step_along_chain(lines: Lines, last: Step) -> Step? {
   claim if result is some(step) { lines.unsewn.has(step.segment) }
 
@@ -47,35 +74,61 @@ fn step_along_chain(lines: Lines, last: Step) -> Step? {
   if lines.entry_of(step) == :middle_of_line { none } else { step }
 }
 
-// Returns the step to take after `last`, or none if the thread can sew no more backstitches.
-fn next_step(lines: Lines, thread: Thread, last: Step) -> Step? {
-  claim if result is some(step) { lines.unsewn.has(step.segment) and can_sew(thread, step) }
+// Whether the step, if there is one, is still to be sewn and the thread can sew it.
+spec fn is_possible(choice: Step?, lines: Lines, thread: Thread) -> Bool {
+  if choice is some(step) { lines.unsewn.has(step.segment) and can_sew(thread, step) }
+}
 
-  if lines.next_on_line(last) is some(onward) and fit_to(thread, onward) is some(step) {
-    return step
-  }
+// A thread follows its line for as long as it can sew the next stitch.
+fn follow_line(lines: Lines, thread: Thread, last: Step) -> Step? {
+  claim is_possible(result, lines, thread)
 
-  // The line may also go on behind a stitch that joined it in the middle, or round a closed loop.
-  adjoining = lines.segments_near(last.ahead(), 0) + lines.segments_near(last.behind(), 0)
-  on_line = adjoining.filter(segment => lines.are_on_one_line(segment, last.segment))
-  if best_step(lines, thread, last, on_line) is some(step)
-      and lines.entry_of(step) != :middle_of_line {
-    return step
-  }
+  fit_to(thread, try lines.next_on_line(last))
+}
 
-  if step_along_chain(lines, last) is some(onward) and fit_to(thread, onward) is some(step) {
-    return step
-  }
+// It also stays on its line if another end of it touches the last stitch. That happens where a loop
+// closes, and behind a stitch that joined the line in the middle.
+fn rejoin_line(lines: Lines, thread: Thread, last: Step) -> Step? {
+  claim is_possible(result, lines, thread)
+
+  touching = lines.segments_near(last.ahead(), 0) + lines.segments_near(last.behind(), 0)
+  on_line = touching.filter(segment => lines.are_on_one_line(segment, last.segment))
+  step = try neatest_step(lines, thread, last, on_line)
+  if lines.entry_of(step) == :middle_of_line { none } else { step }
+}
+
+// A chain is worked like one line, as far as the rules for each of its lines allow.
+fn follow_chain(lines: Lines, thread: Thread, last: Step) -> Step? {
+  claim is_possible(result, lines, thread)
+
+  fit_to(thread, try step_along_chain(lines, last))
+}
+
+// A thread isn't ended while it could go on to another backstitch. The search widens until it finds
+// an end that can be sewn the right way round, so it settles for less only if none is in reach.
+fn jump_to_any_line(lines: Lines, thread: Thread, last: Step) -> Step? {
+  claim is_possible(result, lines, thread)
 
   var best: Step? = none
   for reach in reaches(thread, next_line_reach, thread.limits.jump) {
-    best = best_step(lines, thread, last, lines.segments_near(last.stitch().down(), reach))
+    best = neatest_step(lines, thread, last, lines.segments_near(last.stitch().down(), reach))
     if best is some(step) and not step.is_flipped and lines.entry_of(step) == :end_of_chain {
       break
     }
   }
 
   best
+}
+
+// Returns the step to take after `last`, by the first rule that gives one. Returns none if the
+// thread can sew no more backstitches.
+fn next_step(lines: Lines, thread: Thread, last: Step) -> Step? {
+  claim is_possible(result, lines, thread)
+
+  follow_line(lines, thread, last)
+    else rejoin_line(lines, thread, last)
+    else follow_chain(lines, thread, last)
+    else jump_to_any_line(lines, thread, last)
 }
 
 // Returns a step that begins on this segment, which is the first of what's left of its line.
