@@ -131,32 +131,44 @@ fn next_step(lines: Lines, thread: Thread, last: Step) -> Step? {
     else jump_to_any_line(lines, thread, last)
 }
 
-// Returns a step that begins on this segment, which is the first of what's left of its line.
-fn step_from(lines: Lines, segment: Segment) -> Step {
+// Returns the step along this segment that heads into the rest of the work. The segment is the
+// first of what's left of its line.
+fn heading_inward(lines: Lines, segment: Segment) -> Step {
   claim result.segment == segment
 
-  goes_on_right = lines.next_on_line(Step { segment, heads_right: true }) is not none
-  goes_on_left = lines.next_on_chain(Step { segment, heads_right: false }) is not none
-  Step { segment, heads_right: goes_on_right or not goes_on_left }
+  rightward = Step { segment, heads_right: true }
+  leftward = rightward.turned_round()
+
+  // Its own line comes first, and then its chain. A chain includes the line, and a step with no
+  // reason to head left heads right, so these two questions settle it.
+  if lines.next_on_line(rightward) is not none { return rightward }
+  if lines.next_on_chain(leftward) is not none { leftward } else { rightward }
 }
 
-// Returns the step that a new thread takes up the last one's work with. It leaves that thread's
-// line for the next in its chain only once all of it is sewn.
-fn step_to_resume(edit lines: Lines, last: Step) -> Step? {
+// A start goes back to the line that the last one was on, if any of it is unsewn. It carries on
+// from the last stitch if it can.
+fn return_to_line(edit lines: Lines, last: Step) -> Step? {
   claim if result is some(step) { lines.unsewn.has(step.segment) }
 
-  rest = lines.first_unsewn_on_line(last.segment) else return step_along_chain(lines, last)
-  lines.next_on_line(last) else step_from(lines, rest)
+  rest = try lines.first_unsewn_on_line(last.segment)
+  lines.next_on_line(last) else heading_inward(lines, rest)
 }
 
-// Returns a new thread's first step, which doesn't come up where the last thread went down. It
-// takes up that thread's work if it can, and otherwise begins a line at `start`.
-fn first_step(edit lines: Lines, last: Step?, start: Segment, last_hole: Hole?) -> Step {
-  claim lines.unsewn.has(result.segment) or result.segment == start
+// Returns the first step of a newly cut thread or a leftover. It goes back to the last one's line,
+// or else on along its chain, or else to `earliest`, the chart's first unsewn segment.
+fn first_step(edit lines: Lines, last: Step?, earliest: Segment, last_hole: Hole?) -> Step {
+  claim lines.unsewn.has(result.segment) or result.segment == earliest
   claim last_hole != result.stitch().up()
 
-  resumed = if last is some(before) { step_to_resume(edit lines, before) } else { none }
-  step = resumed else step_from(lines, start)
+  step = if last is some(before) {
+    return_to_line(edit lines, before)
+      else step_along_chain(lines, before)
+      else heading_inward(lines, earliest)
+  } else {
+    heading_inward(lines, earliest)
+  }
+
+  // The needle can't come up where the last thread went down.
   Step { ..step, is_flipped: last_hole == step.ahead() }
 }
 
@@ -223,21 +235,21 @@ pub fn threads_for(
 
   var lines = Lines(segments), threads = List<Thread>(), last: Step? = none
   spec given = lines.unsewn
-  for start, _ in segments {
+  for earliest, _ in segments {
     invariant every segment in lines.unsewn { _rest.has(segment) }
     invariant is_progress(stitches_from(threads), given, lines.unsewn)
     invariant always_changes_hole(stitches_from(threads))
     invariant starts_clear_of(last_hole, stitches_from(threads))
 
     spec unsewn_before = lines.unsewn
-    while lines.unsewn.has(start) {
+    while lines.unsewn.has(earliest) {
       invariant every segment in lines.unsewn { unsewn_before.has(segment) }
       invariant is_progress(stitches_from(threads), given, lines.unsewn)
       invariant always_changes_hole(stitches_from(threads))
       invariant starts_clear_of(last_hole, stitches_from(threads))
       decreases lines.unsewn.size
 
-      first = first_step(edit lines, last, start, last_hole_after(threads, last_hole))
+      first = first_step(edit lines, last, earliest, last_hole_after(threads, last_hole))
       unused = next_thread(threads, backstitch_length(first.segment), limits, reuse)
       (thread, ending) = plan_thread(edit lines, unused, first)
       threads.push(thread)
