@@ -207,6 +207,9 @@ fn plan_thread(edit lines: Lines, unused: Thread, first: Step) -> (Thread, Step)
 
   var thread = copy unused, step = first
   loop {
+    invariant lines.unsewn.has(step.segment) and can_sew(thread, step)
+    invariant is_progress(thread.stitches, old lines.unsewn, lines.unsewn)
+    invariant lines.unsewn.size <= old lines.unsewn.size
     decreases lines.unsewn.size
 
     thread.add(step.stitch())
