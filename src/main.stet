@@ -10,6 +10,7 @@ import ./picture
 import ./plan
 import ./supplies { Centimeters, ClothCount, Supplies }
 import ./thread { Jump }
+import ./thread_count
 import ./timeline { Speed }
 
 // Plans the needle's route through a cross-stitch chart.
@@ -133,9 +134,9 @@ fn main() -> u8 {
 
   // The thread count would spoil an SVG that it followed.
   if is_printed {
-    return if Stderr.write(planned.thread_count()) is :done { 0 } else { 3 }
+    return if Stderr.write(thread_count.text(planned)) is :done { 0 } else { 3 }
   }
 
-  io.write_stdout(planned.thread_count()) catch e { return report_error(3, "{e}") }
+  io.write_stdout(thread_count.text(planned)) catch e { return report_error(3, "{e}") }
   0
 }

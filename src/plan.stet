@@ -1,5 +1,4 @@
 // The route for a whole chart, which the thread count and the picture are both made from.
-import unicode
 import ./backstitch
 import ./chart { Chart, Floss }
 import ./cross_stitch
@@ -18,7 +17,7 @@ pub data FlossPlan {
   backstitch_threads: List<Thread> = [],
 }
 
-spec fn FlossPlan.threads(self) -> [Thread] { @cross_threads + @backstitch_threads }
+pub spec fn FlossPlan.threads(self) -> [Thread] { @cross_threads + @backstitch_threads }
 
 pub fn FlossPlan.threads_to_cut(self) -> Size {
   count_newly_cut(@cross_threads) + count_newly_cut(@backstitch_threads)
@@ -52,7 +51,7 @@ spec fn backstitch_route(flosses: [FlossPlan]) -> [Stitch] {
 }
 
 // Whether no thread runs out, and each leftover is no more than the thread before it left.
-spec fn never_run_out(threads: [Thread], supplies: Supplies) -> Bool {
+pub spec fn never_run_out(threads: [Thread], supplies: Supplies) -> Bool {
   every i, thread in threads {
     supplies.fits_in((thread.leftover else supplies.thread).units, length_of(thread.stitches))
       and if thread.leftover is some(length) {
@@ -61,7 +60,7 @@ spec fn never_run_out(threads: [Thread], supplies: Supplies) -> Bool {
   }
 }
 
-spec fn has_thread_enough(part: FlossPlan, supplies: Supplies) -> Bool {
+pub spec fn has_thread_enough(part: FlossPlan, supplies: Supplies) -> Bool {
   never_run_out(part.cross_threads, supplies) and never_run_out(part.backstitch_threads, supplies)
 }
 
@@ -233,119 +232,4 @@ pub fn make(
   (crossed, last_hole) = plan_crosses(chart.flosses, limits, top, reuse)
   flosses = plan_backstitch(crossed, limits, last_hole, reuse)
   Plan { title: chart.title, width: chart.width, height: chart.height, supplies, flosses }
-}
-
-type Meters = Decimal(2)
-
-// The numbers in one row of the thread count.
-data Tally { crosses: Int, backstitches: Int, threads: Int, to_cut: Meters, used: Meters }
-
-// The numbers in the thread count: a row for each color, and the Total row.
-type Figures { colors: List<Tally>, total: Tally }
-  // Whoever adds up a column gets the figure at its foot.
-  claim @total.crosses == @colors.sum(row => row.crosses)
-  claim @total.backstitches == @colors.sum(row => row.backstitches)
-  claim @total.threads == @colors.sum(row => row.threads)
-  claim @total.to_cut.units == @colors.sum(row => row.to_cut.units)
-  claim @total.used.units == @colors.sum(row => row.used.units)
-
-  // No row has less to cut than is used.
-  claim @total.used <= @total.to_cut and every row in @colors { row.used <= row.to_cut }
-
-// Rounds up to a centimeter.
-fn meters(millimeters: Int) -> Meters { Meters.units(millimeters.ceil_div(10)) }
-
-spec fn length_stitched(threads: [Thread]) -> Int {
-  threads.sum(thread => length_of(thread.stitches))
-}
-
-// The threads that are cut cover all the stitching and tails, and what the last one leaves.
-proof fn threads_add_up(threads: [Thread], supplies: Supplies) {
-  require never_run_out(threads, supplies)
-
-  spec cut = threads.count(thread => thread.is_newly_cut()) * supplies.thread.units
-  spec tails = 2 * supplies.tail.units * threads.size
-  spec left = if threads.last() is some(last) { left_by(last, supplies) } else { 0 }
-  claim threads.sum(thread => thread.used) == length_stitched(threads)
-  claim left >= 0 and supplies.is_enough(cut - tails - left, length_stitched(threads))
-
-  if threads.size > 0 { threads_add_up(threads[..threads.size - 1], supplies) }
-}
-
-proof fn enough_is_more(supplies: Supplies, enough: Int, too_little: Int, length: Int) {
-  require supplies.is_enough(enough, length), not supplies.is_enough(too_little, length)
-  claim enough > too_little
-}
-
-fn tally(part: FlossPlan, supplies: Supplies) -> Tally {
-  proved require has_thread_enough(part, supplies)
-  claim result.crosses == part.floss.crosses.size
-  claim result.backstitches == part.floss.backstitches.size
-  claim result.threads == part.threads().count(thread => thread.leftover is none)
-
-  // Each length is the least number of centimeters that's enough.
-  spec stitched = length_stitched(part.threads())
-  spec used_between_tails = 10 * result.used.units - 2 * supplies.tail.units * part.threads().size
-  claim 0 <= 10 * result.to_cut.units - result.threads * supplies.thread.units < 10
-  claim supplies.is_enough(used_between_tails, stitched)
-    and not supplies.is_enough(used_between_tails - 10, stitched)
-
-  // A kit that's packed by "To cut" is never short.
-  claim result.used <= result.to_cut
-
-  proof threads_add_up(part.cross_threads, supplies)
-  proof threads_add_up(part.backstitch_threads, supplies)
-  threads = part.threads_to_cut()
-  starts = part.cross_threads.size + part.backstitch_threads.size
-  stitched_length = part.cross_threads.sum(thread => thread.used)
-    + part.backstitch_threads.sum(thread => thread.used)
-
-  // Adding up each kind's threads comes to the same as adding up all of them.
-  prove starts == part.threads().size and stitched_length == stitched
-
-  // Rounding the stitching up to a millimeter still leaves it within what's cut, less the tails.
-  spec between_tails = threads * supplies.thread.units - 2 * supplies.tail.units * starts
-  proof enough_is_more(supplies, between_tails, supplies.millimeters(stitched_length) - 1, stitched)
-  Tally {
-    crosses: part.floss.crosses.size,
-    backstitches: part.floss.backstitches.size,
-    threads,
-    to_cut: meters(threads * supplies.thread.units),
-    used: meters(supplies.millimeters_used(starts, stitched_length)),
-  }
-}
-
-fn Plan.figures(self) -> Figures {
-  claim result.colors.size == @flosses.size
-  claim every i, part in @flosses { result.colors[i] == tally(part, @supplies) }
-
-  colors = @flosses.map(part => tally(part, @supplies))
-  total = Tally {
-    crosses: colors.sum(row => row.crosses),
-    backstitches: colors.sum(row => row.backstitches),
-    threads: colors.sum(row => row.threads),
-    to_cut: Meters.units(colors.sum(row => row.to_cut.units)),
-    used: Meters.units(colors.sum(row => row.used.units)),
-  }
-
-  Figures { colors, total }
-}
-
-fn Tally.row(self, name: Str) -> List<Text> {
-  [name, "{@crosses}", "{@backstitches}", "{@threads}", "{@to_cut} m", "{@used} m"]
-}
-
-const backstitches_column = 2  // Only a chart with backstitch has this column.
-
-// Returns a table of how many threads to cut of each color.
-pub fn Plan.thread_count(self) -> Text {
-  var rows: List<List<Text>> = [["Color", "Crosses", "Backstitches", "Threads", "To cut", "Used"]]
-  figures = @figures()
-  for index, part in @flosses { rows.push(figures.colors[index].row(part.floss.name)) }
-  rows.push(figures.total.row("Total"))
-  if figures.total.backstitches == 0 {
-    for edit row in rows { _ = row.remove(backstitches_column) }
-  }
-
-  unicode.format_table(rows, [:left, :right, :right, :right, :right, :right])
 }
