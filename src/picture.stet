@@ -7,6 +7,7 @@ import ./gauge
 import ./plan { FlossPlan, Plan }
 import ./smil
 import ./supplies { Supplies }
+import ./thread_count
 import ./timeline { Span, Speed, Turn }
 
 const panels_top = 140
@@ -88,13 +89,13 @@ fn status(turn: Turn, supplies: Supplies) -> Html {
 }
 
 fn closing_caption(plan: Plan, turns: [Turn]) -> Html {
-  var sewn = plan.flosses.sum(part => part.floss.crosses.size).with_noun("cross", "crosses")
-  backstitches = plan.flosses.sum(part => part.floss.backstitches.size)
-  if backstitches > 0 {
-    sewn.add(" and {backstitches.with_noun("backstitch", "backstitches")}")
+  total = thread_count.total_for(plan)
+  var sewn = total.crosses.with_noun("cross", "crosses")
+  if total.backstitches > 0 {
+    sewn.add(" and {total.backstitches.with_noun("backstitch", "backstitches")}")
   }
 
-  threads = plan.flosses.sum(part => part.threads_to_cut()).with_noun("thread", "threads")
+  threads = total.threads.with_noun("thread", "threads")
   end = turns.last().map(turn => turn.whole().end()) else 0s
   "<text x='44' y='846' font-size='30'>Finished: {sewn} from {threads}{smil.hide_until(end)}</text>"
 }

@@ -8,7 +8,7 @@ import ./thread { Thread, length_of }
 type Meters = Decimal(2)
 
 // The numbers in one row of the thread count.
-data Tally { crosses: Int, backstitches: Int, threads: Int, to_cut: Meters, used: Meters }
+pub data Tally { crosses: Int, backstitches: Int, threads: Int, to_cut: Meters, used: Meters }
 
 // The numbers in the thread count: a row for each color, and the Total row.
 type Figures { colors: List<Tally>, total: Tally }
@@ -101,21 +101,46 @@ fn figures_for(plan: Plan) -> Figures {
   Figures { colors, total }
 }
 
-fn Tally.row(self, name: Str) -> List<Text> {
-  [name, "{@crosses}", "{@backstitches}", "{@threads}", "{@to_cut} m", "{@used} m"]
+// Returns the numbers in the Total row.
+pub fn total_for(plan: Plan) -> Tally { figures_for(plan).total }
+
+// The columns that follow a row's name.
+table Column   | heading: Str {
+  crosses      | "Crosses"
+  backstitches | "Backstitches"
+  threads      | "Threads"
+  to_cut       | "To cut"
+  used         | "Used"
 }
 
-const backstitches_column = 2  // Only a chart with backstitch has this column.
+fn Tally.cell(self, column: Column) -> Text {
+  match column {
+    :crosses => "{@crosses}"
+    :backstitches => "{@backstitches}"
+    :threads => "{@threads}"
+    :to_cut => "{@to_cut} m"
+    :used => "{@used} m"
+  }
+}
+
+// Only a chart with backstitch has a column for it.
+fn columns_for(total: Tally) -> List<Column> {
+  Column.all.filter(column => column != :backstitches or total.backstitches > 0)
+}
+
+fn row_of(name: Str, columns: [Column], cell: fn(Column) -> Text) -> List<Text> {
+  ["{name}"] + columns.map(cell)
+}
 
 // Returns a table of how many threads to cut of each color.
 pub fn text(plan: Plan) -> Text {
-  var rows: List<List<Text>> = [["Color", "Crosses", "Backstitches", "Threads", "To cut", "Used"]]
-  figures = figures_for(plan)
-  for index, part in plan.flosses { rows.push(figures.colors[index].row(part.floss.name)) }
-  rows.push(figures.total.row("Total"))
-  if figures.total.backstitches == 0 {
-    for edit row in rows { _ = row.remove(backstitches_column) }
+  Figures { colors, total } = figures_for(plan)
+  columns = columns_for(total)
+  var rows: List<List<Text>> = [row_of("Color", columns, column => column.heading)]
+  for index, part in plan.flosses {
+    rows.push(row_of(part.floss.name, columns, column => colors[index].cell(column)))
   }
 
-  unicode.format_table(rows, [:left, :right, :right, :right, :right, :right])
+  rows.push(row_of("Total", columns, column => total.cell(column)))
+  unicode.format_table(rows, [unicode.Align.left] + columns.map(_ => unicode.Align.right))
 }
