@@ -51,7 +51,7 @@ pub type Mistake =
   | off_grid(hole: (Int, Int), corner: (Int, Int))
   | taken_stitch(Segment, owner: Char)
 
-pub type ChartError = on_line(Int, Mistake) | no_crosses
+pub type ChartError = on_line(Int, Mistake) | nothing_to_stitch
 
 fn Mistake.message(self) -> Text {
   match self {
@@ -84,7 +84,7 @@ fn Mistake.message(self) -> Text {
 pub fn ChartError.message(self) -> Text {
   match self {
     :on_line(number, mistake) => "line {number}: {mistake.message()}"
-    :no_crosses => "the chart has no crosses"
+    :nothing_to_stitch => "the chart has no crosses"
   }
 }
 
@@ -170,60 +170,68 @@ fn Chart.add_backstitch(edit self, line: BackstitchLine, edit owners: Map<Segmen
   }
 }
 
+// All that's been read of a chart so far.
+type Reader {
+  chart: Chart = Chart {},
+  grid_indent: Text = "",                       // The first row's indent.
+  gap_line: Int? = none,                        // The number of the first empty line below a row.
+  backstitch_lines: List<BackstitchLine> = [],  // These wait until the grid is whole.
+}
+
+// Adds a row, unless that would give the grid another shape than the file shows.
+fn Reader.read_row(edit self, indent: Str, row: Str) {
+  // Dropping a different indent from each row would slide its crosses out of their columns.
+  if @chart.height == 0 { @grid_indent = indent }
+  if indent != @grid_indent { fail Mistake.uneven_indent }
+
+  @chart.add_row(row)
+
+  // An empty line inside the grid might be a blank row or only spacing, so it's refused. This comes
+  // last, since a line with a mistake in it may not have been meant as a row.
+  if @gap_line is some(number) { fail ChartError.on_line(number, :empty_line) }
+}
+
 // A row has no spaces, so a row of any symbols can't be taken for another kind of line.
-fn Chart.add_line(
-  edit self,
-  number: Int,
-  untrimmed: Str,
-  edit grid_indent: Text,
-  edit backstitch_lines: List<BackstitchLine>,
-) {
+fn Reader.read_line(edit self, number: Int, untrimmed: Str) {
   line = unicode.trim(untrimmed)
-  if line.strip_prefix("title: ") is some(title) {
-    if not @title.is_empty() { fail Mistake.repeated_title }
-    @title = title.trim()
+  if line.is_empty() {
+    if @chart.height > 0 and @gap_line is none { @gap_line = number }
+  } else if line.strip_prefix("title: ") is some(title) {
+    if not @chart.title.is_empty() { fail Mistake.repeated_title }
+    @chart.title = title.trim()
   } else if line.cut_text(" = ") is (symbol, some(description)) {
-    @add_floss(symbol.trim(), description.trim())
+    @chart.add_floss(symbol.trim(), description.trim())
   } else if line.strip_prefix("backstitch ") is some(rest) {
-    backstitch_lines.push(@read_backstitch(number, rest.trim()))
-  } else if not line.is_empty() {
-    // Dropping a different indent from each row would slide its crosses out of their columns.
+    @backstitch_lines.push(@chart.read_backstitch(number, rest.trim()))
+  } else {
     (indent, _) = unicode.split_prefix_where(untrimmed, symbol => symbol.is_space())
-    if @height == 0 { grid_indent = indent }
-    if indent != grid_indent { fail Mistake.uneven_indent }
-    @add_row(line)
+    @read_row(indent, line)
   }
 }
 
-pub fn parse(text: Str) -> Chart {
-  var chart = Chart {}, grid_indent = "", backstitch_lines = List<BackstitchLine>()
-  var gap_line: Int? = none  // The number of the first empty line that's below a row.
-  for index, line in text.trim_prefix("\u{feff}").lines() {
-    rows_above = chart.height
-    chart.add_line(index + 1, line, edit grid_indent, edit backstitch_lines) catch mistake {
-      fail ChartError.on_line(index + 1, mistake)
-    }
-
-    // An empty line inside the grid might be a blank row or only spacing, so it's refused.
-    if chart.height > rows_above and gap_line is some(number) {
-      fail ChartError.on_line(number, :empty_line)
-    }
-
-    if rows_above > 0 and gap_line is none and unicode.trim(line).is_empty() {
-      gap_line = index + 1
-    }
-  }
-
-  var owners = Map<Segment, Char>()
-  for line in backstitch_lines {
+// Returns the chart, with its backstitch laid on the whole grid.
+fn Reader.finish(take self) -> Chart {
+  var chart = take @chart, owners = Map<Segment, Char>()
+  for line in @backstitch_lines {
     chart.add_backstitch(line, edit owners) catch mistake {
       fail ChartError.on_line(line.number, mistake)
     }
   }
 
-  if owners.is_empty() and chart.flosses.all(floss => floss.crosses.is_empty()) {
-    fail ChartError.no_crosses
+  if chart.flosses.all(floss => floss.crosses.is_empty() and floss.backstitches.is_empty()) {
+    fail ChartError.nothing_to_stitch
   }
 
   chart
+}
+
+pub fn parse(text: Str) -> Chart {
+  var reader = Reader {}
+  for index, line in text.trim_prefix("\u{feff}").lines() {
+    reader.read_line(index + 1, line) catch Mistake(mistake) {
+      fail ChartError.on_line(index + 1, mistake)
+    }
+  }
+
+  reader.finish()
 }

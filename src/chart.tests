@@ -28,8 +28,8 @@ expect parse("a = foxy") fails :on_line(1, :bad_color("foxy"))
 expect parse("a = #ff000080") fails :on_line(1, :bad_color("#ff000080"))
 expect parse("a = red\n\nab") fails :on_line(3, :unknown_symbol('b', none))
 expect parse("a = red\naa\na") fails :on_line(3, :uneven_row(1, 2))
-expect parse("a = red\n..") fails :no_crosses
-expect parse("") fails :no_crosses
+expect parse("a = red\n..") fails :nothing_to_stitch
+expect parse("") fails :nothing_to_stitch
 
 test "refuses a row that's too wide" {
   expect parse(".".repeat(max_side + 1)) fails :on_line(1, :too_large)
@@ -64,7 +64,7 @@ test "a chart reads back as it was drawn" (
 
   text = lines.join(if is_from_windows { "\r\n" } else { "\n" })
   if drawn[0].size == width * height {
-    expect parse(text) fails :no_crosses
+    expect parse(text) fails :nothing_to_stitch
     return
   }
 
@@ -141,7 +141,7 @@ test "rows stay as far apart as they are in the file, or the chart is refused" (
   } else if titles.get(1) is some(number) {
     expect complaint(text) == "line {number}: the chart already has a title"
   } else if drawn.is_empty() {
-    expect parse(text) fails :no_crosses
+    expect parse(text) fails :nothing_to_stitch
   } else {
     chart = parse(text)
     expect chart.height == rows.size and chart.flosses[0].crosses == drawn
