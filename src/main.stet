@@ -3,11 +3,11 @@
 import cli
 import io
 import system
-import unix { Stderr }
-import ./chart
+import ./chart { Chart, ChartError }
 import ./grid { Slant }
+import ./output { OutputError }
 import ./picture
-import ./plan
+import ./plan { TooShort }
 import ./supplies { Centimeters, ClothCount, Supplies }
 import ./thread { Jump }
 import ./thread_count
@@ -36,25 +36,39 @@ Options is cli.Cli {
   top as "--top"
 }
 
+type UnreadableChart { cause: io.Error }
+
+fn read_chart(options: Options) -> Chart {
+  text = io.read_text(options.chart.path()) catch cause { fail UnreadableChart { cause } }
+  output.protect_chart(options.chart, options.out)
+  chart.parse(text)
+}
+
+fn run(options: Options) {
+  pattern = read_chart(options)
+  supplies = Supplies { thread: options.thread, tail: options.tail, count: options.count }
+  planned = plan.make(pattern, supplies, options.jump, options.top, options.reuse)
+  svg = picture.svg(planned, options.speed)
+
+  destinations = output.destinations_for(options.out)
+  destinations.save_svg(svg)
+  destinations.print_count(thread_count.text(planned))
+}
+
+// `cli.report` gives a bad option the same code as `refused`.
+table Exit      | code: u8 {
+  done          | 0
+  chart_mistake | 1
+  refused       | 2
+  cannot_write  | 3
+}
+
 // Prints the message on standard error, with any control characters escaped, and returns the code.
-fn report_error(exit_code: u8, message: Str) -> u8 {
-  io.report(exit_code, "needle: {system.unquoted_line(message)}")
+fn report(exit: Exit, message: Str) -> u8 {
+  io.report(exit.code, "needle: {system.unquoted_line(message)}")
 }
 
-type Destination = named_file | stdout | stderr | refused
-
-// Decides where the SVG can go. Only a `.svg` name replaces a file that has something in it.
-fn destination_for(name: Str, path: Path) -> Destination {
-  if name.lower_ascii().ends_with(".svg") { return :named_file }
-  file = io.stat(path) else return :named_file
-  if file.kind != :file or file.size == 0 { return :named_file }
-
-  // A link such as /dev/stdout stands for a stream that's appended to the file. The file's own name
-  // doesn't, as in `needle chart.txt log >> log`.
-  if io.stat_no_follow(path)?.kind != :link { return :refused }
-  if io.is_same_file(path, "/dev/stdout") { return :stdout }
-  if io.is_same_file(path, "/dev/stderr") { :stderr } else { :refused }
-}
+fn report_bad_option(message: LogLine) -> u8 { cli.report(cli.invalid("needle", message)) }
 
 fn main() -> u8 {
   // The route is planned and drawn with the options just as they were given.
@@ -93,50 +107,20 @@ fn main() -> u8 {
   }
 
   options = cli.read<Options>("needle") catch e { return cli.report(e) }
-  text = io.read_text(options.chart.path()) catch e { return report_error(2, "{e}") }
-  is_overwrite = io.is_same_file(options.chart.path(), options.out.path()) catch e {
-    return report_error(3, "{e}")
-  }
-
-  if is_overwrite {
-    return cli.report(cli.invalid("needle", "SVG is the same file as CHART"))
-  }
-
-  pattern = chart.parse(text) catch e {
-    return report_error(1, "{options.chart.text()}: {e.message()}")
-  }
-
-  supplies = Supplies { thread: options.thread, tail: options.tail, count: options.count }
-  planned = plan.make(pattern, supplies, options.jump, options.top, options.reuse) catch e {
-    return cli.report(cli.invalid("needle", "--thread is too short for {e.needed} and two tails"))
-  }
-
-  svg = picture.svg(planned, options.speed)
-
-  // This is asked first, since saving replaces the file.
-  is_printed = io.is_same_file(options.out.path(), "/dev/stdout") catch e {
-    return report_error(3, "{e}")
-  }
-
-  // This is asked last, since the file may have been filled while the route was planned.
-  name = options.out.text()
-  destination = destination_for(name, options.out.path()) catch e { return report_error(3, "{e}") }
-  match destination {
-    :named_file => io.save_or_print(options.out.path(), add => add(svg)) catch e {
-      return report_error(3, "{e}")
-    }
-    :stdout => io.write_stdout(svg) catch e { return report_error(3, "{e}") }
-    :stderr => if Stderr.write(svg) is not :done { return 3 }
-    :refused => {
-      return report_error(2, "{name} already has something in it, and only .svg files are replaced")
+  run(options) catch e {
+    return match e {
+      UnreadableChart(unreadable) => report(:refused, "{unreadable.cause}")
+      ChartError(mistake) => report(:chart_mistake, "{options.chart.text()}: {mistake.message()}")
+      TooShort(short) => report_bad_option("--thread is too short for {short.needed} and two tails")
+      OutputError(:is_the_chart) => report_bad_option("SVG is the same file as CHART")
+      OutputError(:would_replace) => report(
+        :refused,
+        "{options.out.text()} already has something in it, and only .svg files are replaced",
+      )
+      OutputError(:stderr_lost) => Exit.cannot_write.code  // There's nowhere left to say so.
+      io.Error(cause) => report(:cannot_write, "{cause}")
     }
   }
 
-  // The thread count would spoil an SVG that it followed.
-  if is_printed {
-    return if Stderr.write(thread_count.text(planned)) is :done { 0 } else { 3 }
-  }
-
-  io.write_stdout(thread_count.text(planned)) catch e { return report_error(3, "{e}") }
-  0
+  Exit.done.code
 }
