@@ -2,6 +2,7 @@ import random
 import ./chart
 import ./grid { max_side, segments_along }
 import ./plan
+import ./samples { usual_supplies }
 import ./supplies { Supplies }
 
 // Numbers the lines' stitches as a chart does, but skips a hole that's given twice running.
@@ -384,7 +385,7 @@ test "a backstitch can cross the largest cloth, and end at its far corner" {
 
 // Returns the millimeters that each start begins with, when every leftover is wanted.
 fn starts_with_reuse(lines: Str, cut: supplies.Centimeters) -> List<Int> {
-  given = Supplies { thread: cut, tail: 4, count: 14 }
+  given = Supplies { ..usual_supplies, thread: cut }
   limits = Limits { length: given.usable_length() else panic("a cross fits"), jump: 1 }
   threads_for(segments_of(lines), limits, reuse: Reuse { shortest: 0, supplies: given })
     .map(each_one => each_one.starting_length(given).units)

@@ -1,7 +1,6 @@
 import ./chart
+import ./samples { fox, usual_limits }
 import ./supplies { Supplies }
-
-const fox: Str = embed "../charts/fox.txt"
 
 fn crosses_of(rows: Str) -> Set<Square> { chart.parse("x = red\n{rows}").flosses[0].crosses }
 
@@ -121,7 +120,7 @@ test "one long thread stitches a ring with the shortest of jumps" {
 test "the fox's orange takes few more threads than its length alone would" {
   // 293 crosses with a jump of one square after each stitch would fill 8.1 of these threads.
   orange = chart.parse(fox).flosses[0].crosses
-  expect threads_for(orange, Limits { length: 203_937, jump: 3 }, :backslash).size <= 11
+  expect threads_for(orange, usual_limits, :backslash).size <= 11
 }
 
 test "a leftover is worked like any other thread, for as far as it lasts" {

@@ -1,13 +1,11 @@
 import ./grid { Square }
+import ./samples { usual_limits, usual_supplies }
 import ./thread { cross_length }
 import ./trip { Trip }
 
-const usual = Supplies { thread: 45, tail: 4, count: 14 }
-const usual_limits = Limits { length: 203_937, jump: 3 }
-
 // Sews one lone cross with each start.
 fn lone_crosses(starts: Int, shortest: Centimeters?) -> List<Thread> {
-  reuse = shortest.map(length => Reuse { shortest: length, supplies: usual })
+  reuse = shortest.map(length => Reuse { shortest: length, supplies: usual_supplies })
   var threads = List<Thread>()
   for _ in 0..starts {
     var next = next_thread(threads, cross_length, usual_limits, reuse)
@@ -19,7 +17,7 @@ fn lone_crosses(starts: Int, shortest: Centimeters?) -> List<Thread> {
 }
 
 fn millimeters_at_start(threads: [Thread]) -> List<Int> {
-  threads.map(each_one => each_one.starting_length(usual).units)
+  threads.map(each_one => each_one.starting_length(usual_supplies).units)
 }
 
 test "a lone cross leaves 36.1 cm, and what that leaves is used again in turn" {
@@ -47,7 +45,7 @@ test "a leftover that would run out is thrown away, however little was asked for
   // 94 mm leave 5.
   expect millimeters_at_start(lone_crosses(6, each(0, 0.5))) == [450, 361, 272, 183, 94, 450]
 
-  reuse = Reuse { shortest: 0, supplies: usual }
+  reuse = Reuse { shortest: 0, supplies: usual_supplies }
   expect next_thread(lone_crosses(1, 0), 154_881, usual_limits, reuse).leftover == 36.1
   expect next_thread(lone_crosses(1, 0), 154_882, usual_limits, reuse).is_newly_cut()
 }

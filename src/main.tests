@@ -1,8 +1,8 @@
 // These tests run the real main on a simulated machine.
 import server/scenarios { CommandResult, read_file, run_command }
+import ./samples { fox }
 
 const readme: Str = embed "../README.md"
-const fox: Str = embed "../charts/fox.txt"
 const fox_with_whiskers: Str = embed "../charts/fox-whiskers.txt"
 const berry = "r = red Berry\ng = green Leaf\n.g.\nrrr\n"
 const typo = "r = red\nrx\n"

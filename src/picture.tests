@@ -1,9 +1,8 @@
-import ./chart
+import ./samples { plan_of }
 import ./supplies { Centimeters }
 
 fn picture_of(text: Str, reuse: Centimeters? = none) -> Text {
-  supplies = Supplies { thread: 45, tail: 4, count: 14 }
-  svg(plan.make(chart.parse(text), supplies, 3, :backslash, reuse), 10)
+  svg(plan_of(text, reuse: reuse), 10)
 }
 
 test "the front has both diagonals, the top one last, and the back has the jump between them" {

@@ -1,10 +1,8 @@
-import ./chart
-
-const fox: Str = embed "../charts/fox.txt"
+import ./samples { fox, plan_of }
 
 // Returns the holes that the needle goes down and then comes straight back up through.
-fn holes_reused(text: Str, thread: supplies.Centimeters, top: Slant) -> List<grid.Hole> {
-  planned = make(chart.parse(text), Supplies { thread, tail: 4, count: 14 }, 3, top)
+fn holes_reused(text: Str, thread: Centimeters, top: Slant) -> List<grid.Hole> {
+  planned = plan_of(text, thread, top)
   threads = planned.flosses.flat_map(part => part.cross_threads)
     + planned.flosses.flat_map(part => part.backstitch_threads)
   stitches = threads.flat_map(each_one => each_one.stitches)
@@ -32,18 +30,16 @@ test "backstitch doesn't come up where the last cross or the last color's backst
 }
 
 test "the crosses' route is the same with or without backstitch" {
-  given = Supplies { thread: 20, tail: 4, count: 14 }
   crosses = "r = red\ng = green\nrrg\nggr"
-  plain = make(chart.parse(crosses), given, 3, :slash)
-  outlined = make(chart.parse("{crosses}\nbackstitch r: 0,0 2,2 3,0"), given, 3, :slash)
+  plain = plan_of(crosses, thread: 20, top: :slash)
+  outlined = plan_of("{crosses}\nbackstitch r: 0,0 2,2 3,0", thread: 20, top: :slash)
   expect outlined.flosses.map(part => part.cross_threads)
     == plain.flosses.map(part => part.cross_threads)
 }
 
 test "a leftover isn't passed to another color or kind of stitch, even one of the same shade" {
   lines = "backstitch a: 0,0 1,0\nbackstitch a: 6,0 7,0\nbackstitch b: 0,1 1,1"
-  pattern = chart.parse("a = red\nb = red\nab....a\n{lines}")
-  planned = make(pattern, Supplies { thread: 45, tail: 4, count: 14 }, 3, :backslash, 0)
+  planned = plan_of("a = red\nb = red\nab....a\n{lines}", reuse: 0)
   expect planned.flosses.map(part => part.cross_threads.map(each_one => each_one.leftover))
     == [[none, 36.1], [none]]
   expect planned.flosses.map(part => part.backstitch_threads.map(each_one => each_one.leftover))

@@ -1,12 +1,12 @@
 import ./chart
+import ./samples { plan_of }
 import ./supplies { Centimeters }
 
 test "the thread count adds up every stitch, jump and tail, and lists an unused color" {
   // 14 crosses in a row take 141.2 mm, so 15 cm between the tails is enough for one row. Three take
   // 28.9 mm.
   row = "r".repeat(14)
-  pattern = chart.parse("r = red\nu = blue\ng = green\n{row}\n{row}\nggg...........")
-  planned = plan.make(pattern, Supplies { thread: 23, tail: 4, count: 14 }, 3, :backslash)
+  planned = plan_of("r = red\nu = blue\ng = green\n{row}\n{row}\nggg...........", thread: 23)
   expect text(planned) == """
     Color  Crosses  Threads  To cut    Used
     red         28        2  0.46 m  0.45 m
@@ -55,9 +55,7 @@ test "the table adds up as it's printed, and never has less to cut than is used"
 }
 
 test "the count cuts only new threads, but uses the tails of every start" {
-  given = Supplies { thread: 45, tail: 4, count: 14 }
-  planned = plan.make(chart.parse("r = red\nr....r....r"), given, 3, :backslash, 15)
-  expect text(planned) == """
+  expect text(plan_of("r = red\nr....r....r", reuse: 15)) == """
     Color  Crosses  Threads  To cut    Used
     red          3        1  0.45 m  0.27 m
     Total        3        1  0.45 m  0.27 m

@@ -1,9 +1,7 @@
-import ./chart
-import ./supplies { Supplies }
+import ./samples { plan_of }
 
 test "one thing happens at a time, and only the first thread is slowed" {
-  supplies = Supplies { thread: 45, tail: 4, count: 14 }
-  planned = plan.make(chart.parse("r = red\nu = blue\ng = green\nrg"), supplies, 3, :backslash)
+  planned = plan_of("r = red\nu = blue\ng = green\nrg")
   [red, green] = turns(planned, 10) else panic("there are two threads")
   expect red.part.floss.name == "red" and green.part.floss.name == "green"
   expect red.number == 1 and green.number == 1
@@ -16,8 +14,7 @@ test "one thing happens at a time, and only the first thread is slowed" {
 
 test "backstitch comes after every cross, and only its first thread is slowed" {
   text = "g = green\nr = red\nb = blue\nrb\nbackstitch r: 0,0 1,0\nbackstitch g: 0,1 1,1"
-  planned = plan.make(chart.parse(text), Supplies { thread: 45, tail: 4, count: 14 }, 3, :backslash)
-  all = turns(planned, 10)
+  all = turns(plan_of(text), 10)
   expect all.map(turn => turn.part.floss.name) == ["red", "blue", "green", "red"]
   expect all.map(turn => turn.is_backstitch) == [false, false, true, true]
   expect all.map(turn => turn.number) == [1, 1, 1, 2]
@@ -26,9 +23,7 @@ test "backstitch comes after every cross, and only its first thread is slowed" {
 
 test "the rest of a slow first thread keeps its number, and is sewn at the usual speed" {
   text = "r = red\nr....r....r\nbackstitch r: 0,0 1,0\nbackstitch r: 9,0 10,0"
-  supplies = Supplies { thread: 45, tail: 4, count: 14 }
-  planned = plan.make(chart.parse(text), supplies, 3, :backslash, 30)
-  all = turns(planned, 10)
+  all = turns(plan_of(text, reuse: 30), 10)
   expect all.map(turn => turn.number) == [1, 1, 2, 3, 3]
   expect all.map(turn => turn.beat.ms()) == [250, 50, 50, 250, 50]
 }
