@@ -1,6 +1,7 @@
 import random
 import ./chart
 import ./grid { max_side, segments_along }
+import ./needle { Needle, Sewn, follow_needle, stitch_thousandths }
 import ./plan
 import ./samples { usual_supplies }
 import ./supplies { Supplies }
@@ -116,43 +117,10 @@ test "a start heads along its line, or else toward its chain, or else to the rig
   expect moves("20 10") == ["20>10"]
 }
 
-fn thousandths(from: Hole, to: Hole) -> Int {
-  squared = F64(to.x - from.x).powi(2) + F64(to.y - from.y).powi(2)
-  (squared.sqrt() * 1000.0).ceil().to_int() else panic("the cloth is small")
-}
-
-// Follows the needle from hole to hole, and checks the rules by what lands on the cloth.
 fn expect_good_route(segments: Backstitches, limits: Limits, last_hole: Hole?) {
-  var unsewn = Set.of(segments.keys()), needle = last_hole
-  for thread in threads_for(segments, limits, last_hole) {
-    var left: Int = limits.length
-    for index, stitch in thread.stitches {
-      (up, down) = (stitch.up(), stitch.down())
-      expect needle != up and unsewn.swap_remove(Segment.between(up, down))
-      if index > 0 and needle is some(hole) {
-        expect thousandths(hole, up) <= 1000 * limits.jump
-        left -= thousandths(hole, up)
-      }
-
-      left -= thousandths(up, down) + 400
-      needle = down
-    }
-
-    expect 0 <= left == thread.left()
-
-    // The thread couldn't have gone on to any other backstitch, either way round.
-    end = thread.stitches[thread.stitches.size - 1].down()
-    for segment in unsewn {
-      for up in [segment.left, segment.right] {
-        jump = thousandths(end, up)
-        expect jump == 0
-          or jump > 1000 * limits.jump
-          or jump + thousandths(segment.left, segment.right) + 400 > left
-      }
-    }
-  }
-
-  expect unsewn.is_empty()
+  threads = threads_for(segments, limits, last_hole)
+  expect threads.all(thread => thread.limits == limits)
+  _ = follow_needle(threads, Set.of(segments.keys()), limits.jump, last_hole)
 }
 
 type Near = Int where 0 <= it <= 12
@@ -167,7 +135,7 @@ test "any lines are sewn by the rules" (
 ) {
   segments = segments_through(lines.map(line => line.map(((x, y)) => Hole { x, y })))
   longest =
-    segments.map((segment, _) => thousandths(segment.left, segment.right) + 400).max() else 0
+    segments.map((segment, _) => stitch_thousandths(segment.left, segment.right)).max() else 0
   limits = Limits { length: max(longest, 4630) + spare, jump }
   expect_good_route(segments, limits, Hole { x: last.0, y: last.1 })
 }
@@ -239,18 +207,6 @@ fn Drawing.next_after(self, place: Place) -> List<Place> {
   @unsewn_beside(place) + if holes.first() == holes.last() { round } else { [] }
 }
 
-// Where the needle last went down, how far it may jump from there, and how much thread it has.
-data Needle { hole: Hole, jump: Int, left: Int }
-
-fn Needle.can_sew(self, up: Hole, down: Hole) -> Bool {
-  jump = thousandths(@hole, up)
-  0 < jump <= 1000 * @jump and jump + thousandths(up, down) + 400 <= @left
-}
-
-fn Needle.can_reach(self, segment: Segment) -> Bool {
-  @can_sew(segment.left, segment.right) or @can_sew(segment.right, segment.left)
-}
-
 // Checks the first stitch of a newly cut thread or a leftover. `last` is the stitch before it.
 fn Drawing.expect_neat_start(self, last: Stitch?, stitch: Stitch) {
   place = @place_of(stitch)
@@ -309,25 +265,18 @@ fn expect_neat_lines(
   }
 
   planned = plan.make(chart.parse(text), given, jump, :backslash, reuse)
+  threads = planned.flosses[0].backstitch_threads
   var last: Stitch? = none
-  for thread in planned.flosses[0].backstitch_threads {
-    var left: Int = thread.limits.length
-    for index, stitch in thread.stitches {
-      if index > 0 and last is some(before) {
-        needle = Needle { hole: before.down(), jump, left }
-        drawing.expect_neat_step(needle, drawing.place_of(before), stitch)
-        left -= thousandths(needle.hole, stitch.up())
-      } else {
-        drawing.expect_neat_start(last, stitch)
-      }
-
-      left -= thousandths(stitch.up(), stitch.down()) + 400
-      expect drawing.unsewn.swap_remove(Segment.between(stitch.up(), stitch.down()))
-      last = stitch
+  for Sewn { stitch, needle } in follow_needle(threads, drawing.unsewn, jump, none) {
+    if needle is some(threaded) and last is some(before) {
+      drawing.expect_neat_step(threaded, drawing.place_of(before), stitch)
+    } else {
+      drawing.expect_neat_start(last, stitch)
     }
-  }
 
-  expect drawing.unsewn.is_empty()
+    drawing.unsewn.swap_remove(Segment.between(stitch.up(), stitch.down()))
+    last = stitch
+  }
 }
 
 const drawing_side = 10
