@@ -1,10 +1,9 @@
 import random
-import ./chart
+import ./drawing { Drawing, expect_neat_lines }
 import ./grid { max_side, segments_along }
-import ./needle { Needle, Sewn, follow_needle, stitch_thousandths }
-import ./plan
+import ./needle { follow_needle, stitch_thousandths }
 import ./samples { usual_supplies }
-import ./supplies { Supplies }
+import ./supplies { Centimeters, Supplies }
 
 // Numbers the lines' stitches as a chart does, but skips a hole that's given twice running.
 fn segments_through(lines: [List<Hole>]) -> Backstitches {
@@ -40,6 +39,22 @@ fn moves(lines: Str, length: Int = 99_000, jump: Int = 3, last_hole: Hole? = non
     .map(thread => thread.stitches.map(stitch => moves_of(stitch)).join(" "))
 }
 
+fn expect_good_route(segments: Backstitches, limits: Limits, last_hole: Hole?) {
+  threads = threads_for(segments, limits, last_hole)
+  expect threads.all(thread => thread.limits == limits)
+  _ = follow_needle(threads, Set.of(segments.keys()), limits.jump, last_hole)
+}
+
+// Returns the millimeters that each start begins with, when every leftover is wanted.
+fn starts_with_reuse(lines: Str, cut: Centimeters) -> List<Int> {
+  given = Supplies { ..usual_supplies, thread: cut }
+  limits = Limits { length: given.usable_length() else panic("a cross fits"), jump: 1 }
+  threads_for(segments_of(lines), limits, reuse: Reuse { shortest: 0, supplies: given })
+    .map(each_one => each_one.starting_length(given).units)
+}
+
+// ---- Working one line ----
+
 test "the needle comes up one stitch ahead, and goes down where it last came up" {
   expect moves("00 30 32") == ["10>00 20>10 30>20 31>30 32>31"]
   expect moves("32 30 00") == ["31>32 30>31 20>30 10>20 00>10"]
@@ -57,9 +72,7 @@ test "a thread's last stitch is flipped if that's all that it has room for" {
   expect moves("00 40", length: 7200) == ["10>00 20>10 20>30", "40>30"]
 }
 
-test "the first stitch is flipped if the needle just went down at the hole ahead" {
-  expect moves("00 30", last_hole: Hole { x: 1, y: 0 }) == ["00>10 20>10 30>20"]
-}
+// ---- Going from line to line ----
 
 test "the next line is worked from the end that's nearer" {
   expect moves("00 40, 02 42") == ["10>00 20>10 30>20 40>30 32>42 22>32 12>22 02>12"]
@@ -95,6 +108,19 @@ test "a line that's joined in the middle is followed the other way, if the next 
   expect moves("53 52, 01 51 88 08, 30 40", length: 9600, jump: 2)[0] == "53>52 51>41 31>41 21>31"
 }
 
+test "an outline that's written as a chain of lines is followed like one line" {
+  expect moves("30 20, 20 10, 10 00") == moves("30 00")
+  expect moves("00 20, 20 42, 01 11", jump: 2) == moves("00 20 42, 01 11", jump: 2)
+  expect moves("90 80, 00 30, 30 60, 60 70", length: 4800) == moves("90 80, 00 70", length: 4800)
+  expect moves("41 42, 00 40, 40 90", jump: 5) == moves("41 42, 00 90", jump: 5)
+}
+
+// ---- Starting a thread ----
+
+test "the first stitch is flipped if the needle just went down at the hole ahead" {
+  expect moves("00 30", last_hole: Hole { x: 1, y: 0 }) == ["00>10 20>10 30>20"]
+}
+
 test "a new thread carries on from where the last one stopped" {
   expect moves("50 60, 01 61", length: 8300) == ["60>50 51>61 41>51", "31>41 21>31 11>21", "01>11"]
 }
@@ -104,24 +130,25 @@ test "a new thread finishes the line that the last one joined in the middle" {
     == ["51>50 52>42 62>52 72>62 82>72 92>82 a2>92", "12>02 22>12 32>22 42>32", "c1>c0"]
 }
 
-test "an outline that's written as a chain of lines is followed like one line" {
-  expect moves("30 20, 20 10, 10 00") == moves("30 00")
-  expect moves("00 20, 20 42, 01 11", jump: 2) == moves("00 20 42, 01 11", jump: 2)
-  expect moves("90 80, 00 30, 30 60, 60 70", length: 4800) == moves("90 80, 00 70", length: 4800)
-  expect moves("41 42, 00 40, 40 90", jump: 5) == moves("41 42, 00 90", jump: 5)
-}
-
 test "a start heads along its line, or else toward its chain, or else to the right" {
   expect moves("10 30, 10 11")[0].starts_with("20>10")
   expect moves("10 20, 10 11")[0].starts_with("10>20")
   expect moves("20 10") == ["20>10"]
 }
 
-fn expect_good_route(segments: Backstitches, limits: Limits, last_hole: Hole?) {
-  threads = threads_for(segments, limits, last_hole)
-  expect threads.all(thread => thread.limits == limits)
-  _ = follow_needle(threads, Set.of(segments.keys()), limits.jump, last_hole)
+test "a leftover that's too short for a cross is still used for a backstitch" {
+  // A backstitch of one square takes 2.54 mm.
+  expect starts_with_reuse("00 10, 50 60", 16.6) == [166, 83]
+  expect starts_with_reuse("00 10, 50 60", 16.5) == [165, 165]
 }
+
+test "a leftover that's too short for the next backstitch isn't kept for a shorter one" {
+  // The long stitch takes 13.6 mm.
+  expect starts_with_reuse("00 10, 04 75, 09 19", 17.6) == [176, 176, 176]
+  expect starts_with_reuse("00 10, 04 75, 09 19", 17.7) == [177, 94, 177]
+}
+
+// ---- The rules, on generated and extreme lines ----
 
 type Near = Int where 0 <= it <= 12
 type Spare = Int where 0 <= it <= 60_000
@@ -152,6 +179,13 @@ test "a mesh of more stitches than a jump can reach is sewn by the rules" {
   expect_good_route(segments_through(lines), limits, none)
 }
 
+test "a backstitch can cross the largest cloth, and end at its far corner" {
+  corner = Hole { x: max_side, y: max_side }
+  ends = [Hole { x: 1, y: 0 }, Hole { x: 0, y: 1 }]
+  segments = segments_through([[ends[0], corner, ends[1]]])
+  expect_good_route(segments, Limits { length: 5_000_000_000, jump: each(1, 2 * max_side) }, none)
+}
+
 type Move = Int where -3 <= it <= 3
 
 test "a line that meets no other is worked from end to end, if no rule stops that" (
@@ -169,143 +203,6 @@ test "a line that meets no other is worked from end to end, if no rule stops tha
   expect thread.stitches.map(stitch => stitch.down()) == holes[..holes.size - 1]
 }
 
-// A color's lines as the chart draws them, each from hole to hole, and what's still to sew of them.
-// No two have a stitch in common.
-type Drawing { lines: List<List<Hole>> = [], unsewn: Set<Segment> = Set() }
-
-// The stitch of a line that runs from its hole at `index` to the next.
-data Place { line: Int, index: Int }
-
-fn Drawing.places_on(self, line: Int) -> List<Place> {
-  List.filled_by(@lines[line].size - 1, index => Place { line, index })
-}
-
-fn Drawing.segment_at(self, place: Place) -> Segment {
-  Segment.between(@lines[place.line][place.index], @lines[place.line][place.index + 1])
-}
-
-fn Drawing.place_of(self, stitch: Stitch) -> Place {
-  List
-      .filled_by(@lines.size, line => @places_on(line))
-      .flat_map(places => places)
-      .first_where(place => stitch.stroke == :backstitch(@segment_at(place)))
-    else panic("only what's drawn is sewn")
-}
-
-fn Drawing.left_of(self, line: Int) -> List<Place> {
-  @places_on(line).filter(place => @unsewn.has(@segment_at(place)))
-}
-
-fn Drawing.unsewn_beside(self, place: Place) -> List<Place> {
-  @left_of(place.line).filter(other => (other.index - place.index).abs() == 1)
-}
-
-// The stitches that the line goes on to from this one, even round a loop's first hole.
-fn Drawing.next_after(self, place: Place) -> List<Place> {
-  holes = @lines[place.line]
-  round = @left_of(place.line).filter(other => (other.index - place.index).abs() == holes.size - 2)
-  @unsewn_beside(place) + if holes.first() == holes.last() { round } else { [] }
-}
-
-// Checks the first stitch of a newly cut thread or a leftover. `last` is the stitch before it.
-fn Drawing.expect_neat_start(self, last: Stitch?, stitch: Stitch) {
-  place = @place_of(stitch)
-
-  // It goes back to the line that the last start was on. If that's finished, it goes on along the
-  // chain, or else to the first line that isn't finished.
-  if last is some(before) and not @left_of(@place_of(before).line).is_empty() {
-    expect place.line == @place_of(before).line
-  } else {
-    is_chained = last is some(before)
-      and (@place_of(before).line - place.line).abs() == 1
-      and [before.up(), before.down()].any(hole => hole == stitch.up() or hole == stitch.down())
-    expect is_chained
-      or List.filled_by(place.line, line => @left_of(line)).all(rest => rest.is_empty())
-  }
-
-  // A start can reach any hole, so it's never in the middle.
-  expect @unsewn_beside(place).size < 2
-}
-
-// Checks a stitch that a thread goes on to after the one at `last`.
-fn Drawing.expect_neat_step(self, needle: Needle, last: Place, stitch: Stitch) {
-  place = @place_of(stitch)
-
-  // A thread follows its line for as long as it can sew the next stitch.
-  onward = @next_after(last).filter(next => needle.can_reach(@segment_at(next)))
-  expect onward.is_empty() or onward.has(place)
-
-  match @unsewn_beside(place) {
-    // It joins a line in the middle only if it can't reach an end of what's left of it.
-    [_, _] => {
-      ends = @left_of(place.line).filter(other => @unsewn_beside(other).size < 2)
-      expect not ends.any(end => needle.can_reach(@segment_at(end)))
-    }
-
-    // From an end it works inward, and comes up at the hole ahead if it can.
-    [next] => {
-      ahead = @lines[place.line][max(place.index, next.index)]
-      expect stitch.up() == ahead or not needle.can_sew(ahead, stitch.up())
-    }
-
-    else => {}
-  }
-}
-
-// Plans the drawing from its chart, and follows the needle along the lines.
-fn expect_neat_lines(
-  take drawing: Drawing,
-  given: Supplies,
-  jump: Int,
-  reuse: supplies.Centimeters?,
-) {
-  var text = "k = black\n" + "{".".repeat(drawing_side)}\n".repeat(drawing_side)
-  for holes in drawing.lines {
-    text.add("backstitch k: {holes.map(hole => "{hole.x},{hole.y}").join(" ")}\n")
-  }
-
-  planned = plan.make(chart.parse(text), given, jump, :backslash, reuse)
-  threads = planned.flosses[0].backstitch_threads
-  var last: Stitch? = none
-  for Sewn { stitch, needle } in follow_needle(threads, drawing.unsewn, jump, none) {
-    if needle is some(threaded) and last is some(before) {
-      drawing.expect_neat_step(threaded, drawing.place_of(before), stitch)
-    } else {
-      drawing.expect_neat_start(last, stitch)
-    }
-
-    drawing.unsewn.swap_remove(Segment.between(stitch.up(), stitch.down()))
-    last = stitch
-  }
-}
-
-const drawing_side = 10
-
-// Adds a line of a few straight legs, which may begin on the last line, and may close into a loop.
-// It stops at the edge, or where it would share a stitch.
-fn Drawing.scribble(edit self, edit dice: random.Rng) {
-  var at = Hole { x: dice.below(drawing_side + 1), y: dice.below(drawing_side + 1) }
-  if dice.below(2) == 0 and @lines.last() is some(holes) { at = holes[dice.below(holes.size)] }
-
-  headings = [(1, 0), (0, 1), (-1, 0), (0, -1), (1, 1), (-1, 1), (2, -1), (-1, -1)]
-  legs =
-    List.filled_by(1 + dice.below(2), _ => List.filled(1 + dice.below(6), headings[dice.below(8)]))
-  var steps = legs.flat_map(leg => leg)
-  if dice.below(2) == 0 { steps += steps.map(((across, down)) => (-across, -down)) }
-
-  var holes: List<Hole> = [at]
-  for (across, down) in steps {
-    if not (0 <= at.x + across <= drawing_side and 0 <= at.y + down <= drawing_side) { break }
-    next = Hole { x: at.x + across, y: at.y + down }
-    if not @unsewn.add(Segment.between(at, next)) { break }
-    holes.push(next)
-    at = next
-  }
-
-  if dice.below(2) == 0 { holes.reverse() }
-  if holes.size > 1 { @lines.push(holes) }
-}
-
 type LineCount = Int where 1 <= it <= 8
 type TightJump = Int where 1 <= it <= 5
 
@@ -320,34 +217,7 @@ test "lines that touch, cross or close are each worked from end to end, if no ru
     var drawing = Drawing {}
     while drawing.lines.size < line_count { drawing.scribble(edit dice) }
 
-    given = Supplies { thread: supplies.Centimeters.units(9 + dice.below(150)), tail: 0, count: 14 }
+    given = Supplies { thread: Centimeters.units(9 + dice.below(150)), tail: 0, count: 14 }
     expect_neat_lines(drawing, given, jump, if dice.below(2) == 0 { none } else { 0 })
   }
-}
-
-test "a backstitch can cross the largest cloth, and end at its far corner" {
-  corner = Hole { x: max_side, y: max_side }
-  ends = [Hole { x: 1, y: 0 }, Hole { x: 0, y: 1 }]
-  segments = segments_through([[ends[0], corner, ends[1]]])
-  expect_good_route(segments, Limits { length: 5_000_000_000, jump: each(1, 2 * max_side) }, none)
-}
-
-// Returns the millimeters that each start begins with, when every leftover is wanted.
-fn starts_with_reuse(lines: Str, cut: supplies.Centimeters) -> List<Int> {
-  given = Supplies { ..usual_supplies, thread: cut }
-  limits = Limits { length: given.usable_length() else panic("a cross fits"), jump: 1 }
-  threads_for(segments_of(lines), limits, reuse: Reuse { shortest: 0, supplies: given })
-    .map(each_one => each_one.starting_length(given).units)
-}
-
-test "a leftover that's too short for a cross is still used for a backstitch" {
-  // A backstitch of one square takes 2.54 mm.
-  expect starts_with_reuse("00 10, 50 60", 16.6) == [166, 83]
-  expect starts_with_reuse("00 10, 50 60", 16.5) == [165, 165]
-}
-
-test "a leftover that's too short for the next backstitch isn't kept for a shorter one" {
-  // The long stitch takes 13.6 mm.
-  expect starts_with_reuse("00 10, 04 75, 09 19", 17.6) == [176, 176, 176]
-  expect starts_with_reuse("00 10, 04 75, 09 19", 17.7) == [177, 94, 177]
 }
