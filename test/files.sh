@@ -1,18 +1,7 @@
 #!/bin/sh
-# Runs the built program, $PROGRAM, in an empty folder.
+# Tries the rules for files, links, pipes and streams on the built program, $PROGRAM, in an empty
+# folder.
 set -eu
-
-printf 'r = red Berry\nrrr\n' > berry.txt
-"$PROGRAM" berry.txt berry.svg > counts
-grep -q '^Berry  *3  *1 ' counts
-grep -q '</svg>' berry.svg
-
-# Another run gives the same route.
-printf 'r = red\nr.r.r\n.r.r.\nr.r.r\n.r.r.\n' > dots.txt
-"$PROGRAM" dots.txt first.svg > first
-"$PROGRAM" dots.txt second.svg > second
-cmp first second
-cmp first.svg second.svg
 
 exits_with() {
   expected=$1
@@ -21,6 +10,18 @@ exits_with() {
   "$PROGRAM" "$@" 2> errors || code=$?
   [ "$code" = "$expected" ] || { echo "$*: exit code $code, expected $expected" >&2; exit 1; }
 }
+
+printf 'r = red Berry\nrrr\n' > berry.txt
+"$PROGRAM" berry.txt berry.svg > counts
+grep -q '^Berry  *3  *1 ' counts
+grep -q '</svg>' berry.svg
+
+# Another run saves and prints the same.
+printf 'r = red\nr.r.r\n.r.r.\nr.r.r\n.r.r.\n' > dots.txt
+"$PROGRAM" dots.txt first.svg > first
+"$PROGRAM" dots.txt second.svg > second
+cmp first second
+cmp first.svg second.svg
 
 # The chart isn't saved over by way of a link.
 cp berry.txt kept.txt
@@ -107,35 +108,3 @@ cmp counts printed
 ln -s log to-log.svg
 "$PROGRAM" berry.txt to-log.svg | cmp counts
 cmp berry.svg log
-
-# Backstitch around every square of a full-coverage picture.
-awk 'BEGIN {
-  print "k = black"
-  for (x = 0; x < 250; x++) row = row "."
-  for (y = 0; y < 200; y++) print row
-  for (y = 0; y <= 200; y++) print "backstitch k: 0," y " 250," y
-  for (x = 0; x <= 250; x++) print "backstitch k: " x ",0 " x ",200"
-}' > mesh.txt
-"$PROGRAM" mesh.txt mesh.svg > counts
-grep -q '^Total  *0  *100450 ' counts
-[ "$(grep -c 'class="backstitch"' mesh.svg)" = 100450 ]
-
-# The longest line there can be, which threads keep joining in the middle from short lines beside it.
-awk 'BEGIN {
-  print "k = black"
-  for (y = 0; y < 2; y++) { for (x = 0; x < 1000000; x++) printf "."; print "" }
-  for (x = 5; x < 1000000; x += 37) print "backstitch k: " x ",0 " x ",1"
-  print "backstitch k: 0,2 1000000,2"
-}' > comb.txt
-"$PROGRAM" comb.txt /dev/null > counts
-grep -q '^Total  *0  *1027027 ' counts
-
-# A color with very many starts. Each thread sews four lone crosses.
-awk 'BEGIN {
-  print "r = red"
-  for (x = 0; x < 200; x++) { dots = dots "r...."; blank = blank "....." }
-  for (y = 0; y < 1000; y++) print (y % 5 ? blank : dots)
-}' > lone.txt
-"$PROGRAM" lone.txt lone.svg --reuse 15 > counts
-grep -q '^Total  *40000  *10000 ' counts
-[ "$(grep -c 'rest of thread [0-9]* of 10000<' lone.svg)" = 30000 ]
