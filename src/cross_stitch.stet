@@ -21,14 +21,17 @@ fn squares_near(unstitched: Set<Square>, hole: Hole, reach: Reach) -> List<Squar
   claim every square in result { unstitched.has(square) }
 
   // A square goes by its top left corner, which may be a column and a row beyond the one in reach.
-  near = Window.around(hole, reach)
-  window = Window { ..near, left: max(near.left - 1, 0), top: max(near.top - 1, 0) }
+  window = Window {
+    left: max(hole.x - reach - 1, 0),
+    right: min(hole.x + reach, max_side - 1),
+    top: max(hole.y - reach - 1, 0),
+    bottom: min(hole.y + reach, max_side - 1),
+  }
+
   window.search(
     unstitched,
     is_inside: square => window.has(Hole { x: square.x, y: square.y }),
-    offer_all_at: (Hole { x, y }, offer) => {
-      if x < max_side and y < max_side { offer(Square { x, y }) }
-    },
+    offer_all_at: (Hole { x, y }, offer) => offer(Square { x, y }),
   )
 }
 
